@@ -29,6 +29,17 @@ pub fn Descriptor.has(self, key: Key) -> Bool {
   @start <= key and key < @end
 }
 
+// The descriptors of the two halves of a split. The left half keeps the range's id.
+pub fn Descriptor.halves(self, at: Key) -> (Descriptor, Descriptor) {
+  require @start < at < @end
+
+  generation = @generation + 1
+  (
+    Descriptor { ..self, end: at, generation },
+    Descriptor { start: at, end: @end, born: generation, generation },
+  )
+}
+
 test "a range has its start and not its end" {
   table = whole_table(10)
   expect table.has(0) and table.has(9) and not table.has(10)

@@ -26,6 +26,16 @@ pub type Answer =
   | already_written  // The request was a repeat, and changed nothing.
   | stale_map        // Refused, since the request wasn't for this generation of this range.
 
+// What an entry of a range's log asks for. A command names the generation that it was meant for, so
+// one that's late or repeated is ignored.
+pub type Command = request(Request) | split(Descriptor, at: Key)
+
+// What applying a command did.
+pub type Effect =
+  | answered(Answer)
+  | split_off(Range)  // The new right half, which needs a group of its own.
+  | ignored
+
 pub type Range {
   pub readonly descriptor: Descriptor,
   pub readonly rows: Map<Key, Value> = Map(),
@@ -42,7 +52,16 @@ pub fn Range.has_applied(self, client: ClientId, sequence: Sequence) -> Bool {
   @last_writes.get(client) is some(last) and sequence <= last
 }
 
-pub fn Range.serve(edit self, request: Request) -> Answer {
+pub fn Range.apply(edit self, command: Command) -> Effect {
+  claim if result is :ignored { identical(self, old self) }
+
+  match command {
+    :request(request) => :answered(@serve(request))
+    :split(expected, at) => @split(expected, at)
+  }
+}
+
+fn Range.serve(edit self, request: Request) -> Answer {
   spec asked = request.operation
 
   // A request is refused just when it's for another generation, range or key.
@@ -92,4 +111,29 @@ pub fn Range.serve(edit self, request: Request) -> Answer {
 
   @last_writes[request.client] = request.sequence
   :written
+}
+
+fn Range.split(edit self, expected: Descriptor, at: Key) -> Effect {
+  spec before = old self
+  claim (result is :split_off(_))
+    == (before.descriptor == expected and expected.start < at < expected.end)
+
+  // Each row goes to the half that owns its key, and both halves remember every client's writes.
+  claim if result is :split_off(right) {
+    (@descriptor, right.descriptor) == expected.halves(at)
+      and @last_writes == before.last_writes
+      and right.last_writes == before.last_writes
+      and every key: Key {
+        before.rows.get(key) == if key < at { @rows.get(key) } else { right.rows.get(key) }
+      }
+  }
+
+  if @descriptor != expected or not (expected.start < at < expected.end) { return :ignored }
+
+  (left, right) = expected.halves(at)
+  var right_rows = @rows
+  right_rows.retain((key, _) => key >= at)
+  @rows.retain((key, _) => key < at)
+  @descriptor = left
+  :split_off(Range { descriptor: right, rows: right_rows, last_writes: @last_writes })
 }

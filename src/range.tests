@@ -38,3 +38,36 @@ test "a request for another generation or key is refused" {
   expect range.ask(1, 100, :put(70)) == :stale_map
   expect range.rows.is_empty()
 }
+
+// The keys 0 to 49 and 50 to 99, with a row in each.
+fn two_halves() -> (Range, Range) {
+  var left = Range(whole_table(100))
+  _ = left.ask(1, 49, :put(490))
+  _ = left.ask(2, 50, :put(500))
+  :split_off(right) = left.apply(:split(whole_table(100), 50)) else panic("the split is valid")
+  (left, right)
+}
+
+test "a split gives each row to one half" {
+  (left, right) = two_halves()
+  expect left.descriptor == Descriptor { start: 0, end: 50, born: 1, generation: 2 }
+  expect right.descriptor == Descriptor { start: 50, end: 100, born: 2, generation: 2 }
+  expect left.rows.keys() == [49] and right.rows.keys() == [50]
+}
+
+test "a map from before a split is refused, even for a key that didn't move" {
+  var left = two_halves().0
+  request = Range(whole_table(100)).request(3, each(49, 50), :get)
+  expect left.serve(request) == :stale_map
+}
+
+test "a write that's retried on the new half isn't applied again" {
+  var right = two_halves().1
+  expect right.ask(2, 50, :put(500)) == :already_written
+}
+
+test "a split that's repeated, or would leave a half with no keys, is ignored" {
+  var left = two_halves().0
+  expect left.apply(:split(whole_table(100), 20)) == :ignored
+  expect left.apply(:split(left.descriptor, each(0, 50, 51))) == :ignored
+}
