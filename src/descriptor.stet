@@ -14,6 +14,10 @@ pub data RangeId { start: Key, born: Generation }
 pub data Descriptor { start: Key, end: Key, born: Generation, generation: Generation }
   where start < end
 
+// One attempt to merge two neighbors. However it ends, the left range's generation ends with it, so
+// no two attempts are equal.
+pub data Merge { left: Descriptor, right: Descriptor } where left.end == right.start
+
 // The range that a table begins with.
 pub fn whole_table(key_count: Key) -> Descriptor {
   require key_count > 0
@@ -38,6 +42,14 @@ pub fn Descriptor.halves(self, at: Key) -> (Descriptor, Descriptor) {
     Descriptor { ..self, end: at, generation },
     Descriptor { start: at, end: @end, born: generation, generation },
   )
+}
+
+// The same keys, in a generation that nothing sent so far can name.
+pub fn Descriptor.renewed(self) -> Descriptor { Descriptor { ..self, generation: @generation + 1 } }
+
+// The descriptor of the merged range, which keeps the left one's id.
+pub fn Merge.joined(self) -> Descriptor {
+  Descriptor { ..@left, end: @right.end, generation: max(@left.generation, @right.generation) + 1 }
 }
 
 test "a range has its start and not its end" {

@@ -1,6 +1,14 @@
 // The state of one range, and what each entry of its log does to it. Every replica applies the same
 // entries, so everything is decided here, as an entry is applied, and not when it's proposed.
-import ./descriptor { Descriptor, Generation, Key, RangeId }
+//
+// A merge takes three entries, and the left range's log alone decides how it ends:
+//
+//   left:  begin_merge ──────────┬─ commit_merge
+//   right:             freeze ───┘
+//
+//   left:  begin_merge ── abort_merge ─────────── finish_abort
+//   right:           (freeze)            release
+import ./descriptor { Descriptor, Generation, Key, Merge, RangeId }
 
 pub type Value = Int
 pub type ClientId = Size
@@ -25,25 +33,51 @@ pub type Answer =
   | written
   | already_written  // The request was a repeat, and changed nothing.
   | stale_map        // Refused, since the request wasn't for this generation of this range.
+  | frozen           // Refused for now. The client should try again.
+
+pub type Status =
+  | active
+  | merging(Merge)   // The left range, while the outcome is open. It still serves requests.
+  | aborting(Merge)  // The left range, which stays so until the right one has seen the abort.
+  | frozen(Merge)    // The right range. It stays so for ever if the merge commits.
 
 // What an entry of a range's log asks for. A command names the generation that it was meant for, so
 // one that's late or repeated is ignored.
-pub type Command = request(Request) | split(Descriptor, at: Key)
+pub type Command =
+  | request(Request)
+  | split(Descriptor, at: Key)
+  | begin_merge(Merge)
+  | freeze(Merge)
+  // This carries the frozen right range, so that a server can apply it however far its own replica
+  // of that range lags.
+  | commit_merge(Range)
+  | abort_merge(Merge)
+  | release(Merge)  // Tells the right range of the abort, whether or not it has frozen yet.
+  | finish_abort(Merge)
 
 // What applying a command did.
 pub type Effect =
   | answered(Answer)
   | split_off(Range)  // The new right half, which needs a group of its own.
+  | advanced          // A merge took the step that the command asked for.
   | ignored
 
 pub type Range {
   pub readonly descriptor: Descriptor,
+  pub readonly status: Status = :active,
   pub readonly rows: Map<Key, Value> = Map(),
   // Each client's latest write, so that a repeat of it, or of an earlier one, does nothing.
   pub readonly last_writes: Map<ClientId, Sequence> = Map(),
 }
   // A range holds no row that it doesn't own.
   claim every key, _ in @rows { @descriptor.has(key) }
+
+  // A range can't be reshaped in the middle of a merge.
+  claim match @status {
+    :active => true
+    :merging(merge) | :aborting(merge) => merge.left == @descriptor
+    :frozen(merge) => merge.right == @descriptor
+  }
 
 pub fn Range.new(descriptor: Descriptor) -> Range { Range { descriptor } }
 
@@ -55,10 +89,39 @@ pub fn Range.has_applied(self, client: ClientId, sequence: Sequence) -> Bool {
 pub fn Range.apply(edit self, command: Command) -> Effect {
   claim if result is :ignored { identical(self, old self) }
 
-  match command {
-    :request(request) => :answered(@serve(request))
-    :split(expected, at) => @split(expected, at)
+  // Nothing changes a frozen range but the release from its own merge.
+  claim if old @status is :frozen(merge) and not (command is :release(ended) and ended == merge) {
+    identical(self, old self)
   }
+
+  // Only a request, a split or a merge's commit touches the rows or the record of writes.
+  claim command is :request(_) | :split(_, _) | :commit_merge(_)
+    or (identical(@rows, old @rows) and identical(@last_writes, old @last_writes))
+
+  match command {
+    :request(request) => return :answered(@serve(request))
+    :split(expected, at) => return @split(expected, at)
+    :commit_merge(right) => return @absorb(right)
+    :begin_merge(merge) if @is_active_as(merge.left) => @status = :merging(merge)
+    :freeze(merge) if @is_active_as(merge.right) => @status = :frozen(merge)
+    :abort_merge(merge) if @status == :merging(merge) => @status = :aborting(merge)
+    // If the range hasn't frozen, its new generation keeps a late `freeze` from taking effect.
+    :release(merge) if @status == :frozen(merge) or @is_active_as(merge.right) => @renew()
+    :finish_abort(merge) if @status == :aborting(merge) => @renew()
+    :begin_merge(_) | :freeze(_) | :abort_merge(_) | :release(_) | :finish_abort(_) =>
+      return :ignored
+  }
+
+  :advanced
+}
+
+pub fn Range.is_active_as(self, expected: Descriptor) -> Bool {
+  @status is :active and @descriptor == expected
+}
+
+fn Range.renew(edit self) {
+  @status = :active
+  @descriptor = @descriptor.renewed()
 }
 
 fn Range.serve(edit self, request: Request) -> Answer {
@@ -70,9 +133,11 @@ fn Range.serve(edit self, request: Request) -> Answer {
       or request.range != @descriptor.id()
       or not @descriptor.has(asked.key))
 
+  claim (result is :frozen) == (@status is :frozen(_) and result is not :stale_map)
+
   // Only a write changes anything, and only its own row.
   claim if result is not :written { identical(self, old self) }
-  claim @descriptor == old @descriptor
+  claim @descriptor == old @descriptor and @status == old @status
   claim every other: Key {
     other == asked.key or @rows.get(other) == (old @rows).get(other)
   }
@@ -101,6 +166,7 @@ fn Range.serve(edit self, request: Request) -> Answer {
   key = request.operation.key
   is_current = request.range == @descriptor.id() and request.generation == @descriptor.generation
   if not is_current or not @descriptor.has(key) { return :stale_map }
+  if @status is :frozen(_) { return :frozen }
 
   match request.operation.action {
     :get => return :found(@rows.get(key))
@@ -116,7 +182,7 @@ fn Range.serve(edit self, request: Request) -> Answer {
 fn Range.split(edit self, expected: Descriptor, at: Key) -> Effect {
   spec before = old self
   claim (result is :split_off(_))
-    == (before.descriptor == expected and expected.start < at < expected.end)
+    == (before.is_active_as(expected) and expected.start < at < expected.end)
 
   // Each row goes to the half that owns its key, and both halves remember every client's writes.
   claim if result is :split_off(right) {
@@ -128,7 +194,7 @@ fn Range.split(edit self, expected: Descriptor, at: Key) -> Effect {
       }
   }
 
-  if @descriptor != expected or not (expected.start < at < expected.end) { return :ignored }
+  if not @is_active_as(expected) or not (expected.start < at < expected.end) { return :ignored }
 
   (left, right) = expected.halves(at)
   var right_rows = @rows
@@ -136,4 +202,58 @@ fn Range.split(edit self, expected: Descriptor, at: Key) -> Effect {
   @rows.retain((key, _) => key < at)
   @descriptor = left
   :split_off(Range { descriptor: right, rows: right_rows, last_writes: @last_writes })
+}
+
+fn Range.absorb(edit self, right: Range) -> Effect {
+  spec before = old self
+
+  // A merge commits just when it's still open, and the right range froze for this very attempt.
+  claim (result is :advanced) == (before.status is :merging(open) and right.status == :frozen(open))
+
+  // The merged range has the rows of both, and remembers the writes of both.
+  claim if result is :advanced {
+    @descriptor.start == before.descriptor.start and @descriptor.end == right.descriptor.end
+  }
+
+  claim if result is :advanced {
+    every key: Key {
+      @rows.get(key)
+        == if key < right.descriptor.start { before.rows.get(key) } else { right.rows.get(key) }
+    }
+  }
+
+  claim if result is :advanced {
+    every client: ClientId, sequence: Sequence {
+      @has_applied(client, sequence)
+        == (before.has_applied(client, sequence) or right.has_applied(client, sequence))
+    }
+  }
+
+  :merging(merge) = @status else return :ignored
+  if right.status != :frozen(merge) { return :ignored }
+
+  @status = :active
+  @descriptor = merge.joined()
+  for key, value in right.rows { @rows[key] = value }
+  keep_latest(edit @last_writes, right.last_writes)
+  :advanced
+}
+
+fn keep_latest(edit ours: Map<ClientId, Sequence>, theirs: Map<ClientId, Sequence>) {
+  claim every client: ClientId {
+    ours.get(client) == later((old ours).get(client), theirs.get(client))
+  }
+
+  for client, sequence in theirs {
+    invariant every each: ClientId {
+      ours.get(each)
+        == later((old ours).get(each), if _rest.has(each) { none } else { theirs.get(each) })
+    }
+
+    ours[client] = max(sequence, ours.get(client) else sequence)
+  }
+}
+
+spec fn later(a: Sequence?, b: Sequence?) -> Sequence? {
+  if a is some(x) and b is some(y) { max(x, y) } else { a else b }
 }

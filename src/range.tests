@@ -71,3 +71,66 @@ test "a split that's repeated, or would leave a half with no keys, is ignored" {
   expect left.apply(:split(whole_table(100), 20)) == :ignored
   expect left.apply(:split(left.descriptor, each(0, 50, 51))) == :ignored
 }
+
+// The two halves, with their merge begun and the right one frozen.
+fn frozen_halves() -> (Range, Range, Merge) {
+  var left = two_halves().0, right = two_halves().1
+  merge = Merge { left: left.descriptor, right: right.descriptor }
+  _ = right.ask(3, 60, :put(600))
+  _ = left.apply(:begin_merge(merge))
+  _ = right.apply(:freeze(merge))
+  (left, right, merge)
+}
+
+test "during a merge, the left range serves and the right one doesn't" {
+  var left = frozen_halves().0, right = frozen_halves().1
+  expect left.ask(4, 10, :put(100)) == :written
+  expect right.ask(5, 50, each(Action.get, :put(1), :delete)) == :frozen
+}
+
+test "neither range splits during a merge" {
+  var left = frozen_halves().0, right = frozen_halves().1
+  expect left.apply(:split(left.descriptor, 20)) == :ignored
+  expect right.apply(:split(right.descriptor, 70)) == :ignored
+}
+
+test "a committed merge has the rows and writes of both, and can't be aborted" {
+  (before, right, merge) = frozen_halves()
+  var left = copy before
+  expect left.apply(:commit_merge(right)) == :advanced
+  expect left.descriptor == Descriptor { start: 0, end: 100, born: 1, generation: 3 }
+  expect left.rows == Map.of_pairs([(49, 490), (50, 500), (60, 600)])
+  expect left.ask(3, 60, :put(600)) == :already_written
+  expect left.serve(before.request(4, 49, :get)) == :stale_map
+  expect left.apply(:abort_merge(merge)) == :ignored
+}
+
+test "a merge doesn't commit until the right range is frozen" {
+  var left = frozen_halves().0
+  expect left.apply(:commit_merge(two_halves().1)) == :ignored
+}
+
+test "an aborted merge never commits, even during a second attempt" {
+  (before, frozen, merge) = frozen_halves()
+  var left = copy before, right = copy frozen
+  expect left.apply(:abort_merge(merge)) == :advanced
+  expect left.apply(:commit_merge(frozen)) == :ignored
+  expect right.apply(:release(merge)) == :advanced
+  expect right.ask(4, 50, :get) == :found(500)
+  expect left.apply(:finish_abort(merge)) == :advanced
+
+  second = Merge { left: left.descriptor, right: right.descriptor }
+  expect left.apply(:begin_merge(merge)) == :ignored
+  expect left.apply(:begin_merge(second)) == :advanced
+  expect right.apply(:freeze(second)) == :advanced
+  expect left.apply(:commit_merge(frozen)) == :ignored
+  expect right.apply(:release(merge)) == :ignored
+  expect left.apply(:commit_merge(right)) == :advanced
+}
+
+test "a freeze that comes after its release is ignored" {
+  var right = two_halves().1
+  merge = frozen_halves().2
+  expect right.apply(:release(merge)) == :advanced
+  expect right.apply(:freeze(merge)) == :ignored
+}
