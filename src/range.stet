@@ -88,6 +88,7 @@ pub fn Range.has_applied(self, client: ClientId, sequence: Sequence) -> Bool {
 
 pub fn Range.apply(edit self, command: Command) -> Effect {
   claim if result is :ignored { identical(self, old self) }
+  claim is_transition(old self, command, result, self)
 
   // Nothing changes a frozen range but the release from its own merge.
   claim if old @status is :frozen(merge) and not (command is :release(ended) and ended == merge) {
@@ -113,6 +114,47 @@ pub fn Range.apply(edit self, command: Command) -> Effect {
   }
 
   :advanced
+}
+
+// All the ways that a range's descriptor and status may change.
+pub spec fn is_transition(before: Range, command: Command, effect: Effect, after: Range) -> Bool {
+  was = before.descriptor
+  match effect {
+    :answered(_) | :ignored => after.descriptor == was and after.status == before.status
+    :split_off(right) => before.status is :active
+      and is_fresh(after, was.start, right.descriptor.start, was.generation)
+      and is_fresh(right, after.descriptor.end, was.end, was.generation)
+    :advanced => match command {
+      :begin_merge(merge) =>
+        before.status is :active and after.status == :merging(merge) and after.descriptor == was
+      :freeze(merge) =>
+        before.status is :active and after.status == :frozen(merge) and after.descriptor == was
+      :abort_merge(merge) => before.status == :merging(merge)
+        and after.status == :aborting(merge)
+        and after.descriptor == was
+      :commit_merge(right) => before.status is :merging(merge)
+        and right.status == :frozen(merge)
+        and is_fresh(
+          after,
+          was.start,
+          right.descriptor.end,
+          max(was.generation, right.descriptor.generation),
+        )
+      :release(merge) => (before.status is :active or before.status == :frozen(merge))
+        and is_fresh(after, was.start, was.end, was.generation)
+      :finish_abort(merge) =>
+        before.status == :aborting(merge) and is_fresh(after, was.start, was.end, was.generation)
+      :request(_) | :split(_, _) => false
+    }
+  }
+}
+
+// Whether a range is active with these keys, in the generation after `last`.
+pub spec fn is_fresh(range: Range, start: Key, end: Key, last: Int) -> Bool {
+  range.status is :active
+    and range.descriptor.start == start
+    and range.descriptor.end == end
+    and range.descriptor.generation == last + 1
 }
 
 pub fn Range.is_active_as(self, expected: Descriptor) -> Bool {
