@@ -1,0 +1,99 @@
+// One server's copy of one range: its member of the range's group, and the state that the log has
+// led to so far.
+import ./descriptor { Descriptor, RangeId }
+import ./raft { Member, ServerId }
+import ./raft_log { Index, Position, Snapshot }
+import ./range { Command, Effect, Range, Status }
+
+// How long a merge waits for the right range to freeze.
+const merge_timeout_ticks = 60
+
+// A command that a replica has applied, and the descriptor and status that it left.
+pub data Applied {
+  index: Index,
+  command: Command,
+  effect: Effect,
+  descriptor: Descriptor,
+  status: Status,
+}
+
+// All but the member's own disk is rebuilt from the log after a crash.
+pub type Replica {
+  pub member: Member<Command, Range>,
+  pub readonly range: Range,
+  pub readonly applied: Index,
+  // Ranges that were split from this one, and that a majority may not have heard of yet.
+  pub young_children: List<RangeId> = [],
+  merging_ticks: Size = 0,
+}
+
+// What a new group's log begins with.
+pub fn first_snapshot(take range: Range) -> Snapshot<Range> {
+  Snapshot { last: Position { term: 0, index: 0 }, state: Frozen.of(range) }
+}
+
+pub fn Replica.new(server: ServerId, server_count: Size, snapshot: Snapshot<Range>) -> Replica {
+  Replica {
+    member: Member(server, server_count, snapshot),
+    range: snapshot.state.value,
+    applied: snapshot.last.index,
+  }
+}
+
+pub fn Replica.restart(edit self) {
+  @member.restart()
+  @load_snapshot()
+  @young_children.clear()
+  @merging_ticks = 0
+}
+
+// Applies all that's committed.
+pub fn Replica.catch_up(edit self) -> List<Applied> {
+  if @applied < @member.log.base() { @load_snapshot() }
+
+  var done = List<Applied>()
+  while @applied < @member.commit {
+    @applied += 1
+    command = @member.log.entry(@applied).command else continue
+    effect = @range.apply(command)
+    if effect is :split_off(child) { @young_children.push(child.descriptor.id()) }
+    done.push(Applied {
+      index: @applied,
+      command,
+      effect,
+      descriptor: @range.descriptor,
+      status: @range.status,
+    })
+  }
+
+  done
+}
+
+// Drops the applied entries once there are enough of them to pay for a snapshot. A split's entry is
+// kept while its child is young: a server that skipped it would get no replica of the child, whose
+// rows might then be on one server alone.
+pub fn Replica.compact_if_long(edit self, min_entries: Size) {
+  require @applied == @member.commit
+
+  is_long = @applied - @member.log.base() > max(min_entries, @range.rows.size)
+  if is_long and @young_children.is_empty() { @member.compact(@range) }
+}
+
+pub fn Replica.time_merge(edit self) {
+  @merging_ticks = if @range.status is :merging(_) { @merging_ticks + 1 } else { 0 }
+}
+
+pub fn Replica.is_merge_overdue(self) -> Bool { @merging_ticks > merge_timeout_ticks }
+
+// A leader takes one step at a time, and only once its own term's first entry has been applied. It
+// waits for young children too, since a merge would end this group, and its log with it.
+pub fn Replica.may_plan(self) -> Bool {
+  @member.is_leader()
+    and @young_children.is_empty()
+    and @member.log.entries_after(@applied).all(entry => entry.command is some(:request(_)))
+}
+
+fn Replica.load_snapshot(edit self) {
+  @range = @member.log.snapshot.state.value
+  @applied = @member.log.base()
+}

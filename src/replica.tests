@@ -1,0 +1,40 @@
+import ./descriptor { whole_table }
+import ./helpers { put_request }
+
+// The leader of a group of one, which has applied three writes.
+fn lone_leader() -> Replica {
+  var replica = Replica(0, 1, first_snapshot(Range(whole_table(100))))
+  replica.member.campaign()
+  for key in [10, 20, 60] {
+    replica.member.propose(:request(put_request(whole_table(100), key)))
+  }
+
+  _ = replica.catch_up()
+  replica
+}
+
+test "after a crash, the state is rebuilt from the snapshot and the log" {
+  var replica = lone_leader()
+  replica.compact_if_long(0)
+  replica.member.propose(:request(put_request(whole_table(100), 70)))
+  expect replica.catch_up().map(applied => applied.index) == [5]
+
+  replica.restart()
+  expect replica.range.rows.keys() == [10, 20, 60]
+  replica.member.campaign()
+  expect not replica.may_plan()
+  _ = replica.catch_up()
+  expect replica.range.rows.keys() == [10, 20, 60, 70] and replica.may_plan()
+}
+
+test "a split's entry is kept while its child is young" {
+  var replica = lone_leader()
+  replica.member.propose(:split(whole_table(100), 50))
+  _ = replica.catch_up()
+  replica.compact_if_long(0)
+  expect replica.member.log.base() == 0 and not replica.may_plan()
+
+  replica.young_children.clear()
+  replica.compact_if_long(0)
+  expect replica.member.log.base() == 5 and replica.may_plan()
+}
