@@ -1,0 +1,72 @@
+// A client, which routes by a map of its own, and only mends that map when a server corrects it.
+import ./descriptor { Key, RangeId, whole_table }
+import ./directory { Directory }
+import ./node { Reply }
+import ./raft { ServerId }
+import ./range { ClientId, Operation, Request, Sequence }
+
+const reply_timeout_ticks = 30
+const retry_pause_ticks = 3
+
+pub type Client {
+  id: ClientId,
+  server_count: Size,
+  map: Directory,
+  leaders: Map<RangeId, ServerId> = Map(),
+  sequence: Sequence = 0,
+  pending: Operation? = none,
+  last_server: ServerId = 0,
+  ticks_until_send: Size = 0,
+}
+
+pub fn Client.new(id: ClientId, server_count: Size, key_count: Key) -> Client {
+  Client { id, server_count, map: Directory(whole_table(key_count)) }
+}
+
+pub fn Client.is_idle(self) -> Bool { @pending is none }
+
+pub fn Client.start(edit self, operation: Operation) {
+  require @is_idle()
+
+  @sequence += 1
+  @pending = operation
+  @ticks_until_send = 0
+}
+
+// Returns the request to send now, and where to. An operation is sent until it's been served.
+pub fn Client.tick(edit self) -> (ServerId, Request)? {
+  operation = try @pending
+  if @ticks_until_send > 0 { @ticks_until_send -= 1 }
+  if @ticks_until_send > 0 { return none }
+
+  owner = @map.owner(operation.key)
+
+  // A leader is only tried once for each reply that names it, in case it has crashed.
+  @last_server = @leaders.swap_remove(owner.id()) else (@last_server + 1) % @server_count
+  @ticks_until_send = reply_timeout_ticks
+  (
+    @last_server,
+    Request {
+      client: @id,
+      sequence: @sequence,
+      range: owner.id(),
+      generation: owner.generation,
+      operation,
+    },
+  )
+}
+
+// Returns true if this reply finishes the operation.
+pub fn Client.receive(edit self, reply: Reply) -> Bool {
+  @map.learn(reply.owner)
+  if @is_idle() or reply.sequence != @sequence { return false }
+  if reply.leader is some(leader) { @leaders[reply.owner.id()] = leader }
+
+  match reply.answer {
+    some(:found(_) | :written | :already_written) => @pending = none
+    some(:stale_map | :frozen) | none =>
+      @ticks_until_send = min(@ticks_until_send, retry_pause_ticks)
+  }
+
+  @is_idle()
+}
