@@ -1,0 +1,94 @@
+import random
+import ./descriptor { Key }
+import ./range { Action }
+
+// So few keys and rows that ranges split and merge all the time, and often at the same keys.
+fn tiny_cluster(server_count: Size, loss: Percent, seed: u32) -> Cluster {
+  settings = Settings { server_count, key_count: 12, max_rows: 2, min_log_entries: 2 }
+  Cluster(settings, 4, loss, random.new(seed))
+}
+
+fn Cluster.settle(edit self) {
+  @network.loss = 0
+  deadline = @now + 5000
+  while not (@is_idle() and @has_settled()) {
+    expect @now < deadline
+    @tick()
+  }
+}
+
+// All the clients act at once, on the same keys.
+fn Cluster.keep_busy(edit self, edit rng: Rng) {
+  is_growing = @now / 300 % 2 == 0
+  for client in 0..@clients.size {
+    if not @clients[client].is_idle() { continue }
+    action: Action = if rng.chance(0.3) { :get } else if is_growing { :put(@now) } else { :delete }
+    @start(client, Operation { key: rng.below(12), action })
+  }
+
+  @tick()
+}
+
+fn Cluster.cause_trouble(edit self, edit rng: Rng) {
+  server = rng.below(@nodes.size)
+  match rng.below(200) {
+    0 | 1 => if @is_up[server] { @crash(server) }
+    2..=21 => if not @is_up[server] { @restart(server) }
+    22 => @partition(List.filled_by(2, _ => ServerId(rng.below(@nodes.size))))
+    23 => @partition([])
+    else => {}
+  }
+}
+
+fn Cluster.do_all(edit self, keys: [Key], action: Action) {
+  for key in keys {
+    @start(0, Operation { key, action })
+    @settle()
+  }
+}
+
+test "a table splits as it grows, and is one range again once it's empty" {
+  var cluster = tiny_cluster(each(1, 2, 3), 0, 1)
+  cluster.do_all([0, 3, 6, 11], :put(1))
+  expect cluster.audit.owners.map(owner => owner.descriptor.start) == [0, 3, 6]
+  cluster.do_all([0, 3, 6, 11], :delete)
+  expect cluster.audit.owners.size == 1 and cluster.counts.old_map_refusals > 0
+}
+
+test "a minority commits nothing" {
+  var cluster = tiny_cluster(5, 0, 1)
+  cluster.do_all([1], :put(1))
+  cluster.crash(0)
+  cluster.partition([1, 2])
+  cluster.start(0, Operation { key: 1, action: :get })
+  for _ in 0..1000 { cluster.tick() }
+  expect not cluster.is_idle()
+  cluster.partition([])
+  cluster.settle()
+}
+
+test "the rules hold through any faults, and then any majority can finish the work" (seed: u32) {
+  set_time_limit(120s)
+  var rng = random.stream(seed, 1)
+  server_count = rng.between(1, 5)
+  var cluster = tiny_cluster(server_count, rng.below(30), seed)
+  for _ in 0..rng.below(3000) {
+    cluster.cause_trouble(edit rng)
+    cluster.keep_busy(edit rng)
+  }
+
+  cluster.partition([])
+  survivors = rng.sample(List.filled_by(server_count, server => server), server_count / 2 + 1)
+  for server in 0..server_count {
+    if survivors.has(server) and not cluster.is_up[server] { cluster.restart(server) }
+    if not survivors.has(server) and cluster.is_up[server] { cluster.crash(server) }
+  }
+
+  cluster.settle()
+
+  for server in 0..server_count {
+    if not cluster.is_up[server] { cluster.restart(server) }
+  }
+
+  cluster.settle()
+}
