@@ -1,0 +1,59 @@
+const stormy = Scenario {
+  seed: 1,
+  server_count: 3,
+  client_count: 6,
+  max_rows: 4,
+  goal: Goal { key_count: 100, peak_rows: 60, kept_rows: 5, rounds: 3 },
+  crashes: 20,
+  partitions: 10,
+  loss: 10,
+}
+
+test "any scenario ends with every rule kept, its rows on every server, and each fault tried" (
+  seed: u64,
+) {
+  set_time_limit(120s)
+  var rng = random.new(seed)
+  key_count = rng.between(1, 60)
+  peak_rows = rng.between(0, key_count)
+  scenario = Scenario {
+    seed,
+    server_count: rng.between(1, 6),
+    client_count: rng.between(1, 8),
+    max_rows: rng.between(1, 8),
+    goal: Goal {
+      key_count,
+      peak_rows,
+      kept_rows: rng.between(0, peak_rows),
+      rounds: rng.between(1, 3),
+    },
+    crashes: rng.below(12),
+    partitions: rng.below(6),
+    loss: rng.between(0, 50),
+  }
+
+  Outcome { cluster, violation } = run(scenario)
+  expect violation is none
+  for node in cluster.nodes {
+    expect node.replicas.map((_, replica) => replica.range.rows.size).sum()
+      == scenario.goal.kept_rows
+  }
+
+  expect cluster.history.count(((_, event)) => event is :restart(_)) == scenario.crashes
+  expect cluster.history.count(((_, event)) => event is :heal)
+    == if scenario.server_count > 1 { scenario.partitions } else { 0 }
+}
+
+test "a stormy run reaches the hard cases" {
+  Outcome { cluster, violation } = run(stormy)
+  expect violation is none
+  expect cluster.history.any(((_, event)) => event is :change(:merged(_, _)))
+  expect cluster.history.any(((_, event)) => event is :change(:resumed(_)))
+  expect cluster.counts.old_map_refusals > 0 and cluster.counts.frozen_refusals > 0
+  expect cluster.counts.snapshots > 0
+}
+
+// With this loss only the late copies arrive, and they take longer than an election lasts.
+test "a run that can't finish is reported" {
+  expect run(Scenario { ..stormy, server_count: 5, loss: 100 }).violation == :stalled
+}
