@@ -2,7 +2,7 @@
 import random { Rng }
 import ./audit { Audit, Change }
 import ./client { Client }
-import ./descriptor { whole_table }
+import ./descriptor { Descriptor, whole_table }
 import ./network { Network, Percent }
 import ./node { Message, Node, Outbox, Reply, Settings }
 import ./raft { ServerId }
@@ -60,6 +60,8 @@ pub fn Cluster.new(
     audit: Audit(whole_table(settings.key_count)),
   }
 }
+
+pub fn Cluster.whole(self) -> Descriptor { whole_table(@settings.key_count) }
 
 pub fn Cluster.start(edit self, client: ClientId, operation: Operation) {
   @clients[client].start(operation)

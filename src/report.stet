@@ -1,0 +1,163 @@
+// What the command prints about a run.
+import unicode
+import ./audit { Change }
+import ./cluster { Cluster, Event, Tick }
+import ./descriptor { Descriptor, RangeId }
+
+// All that happened to one range. Its name is its place in the order of births.
+data Life {
+  name: Text,
+  first: Descriptor,
+  born_at: Tick,
+  children: List<RangeId> = [],
+  absorbed: List<RangeId> = [],
+  parent: RangeId? = none,
+  end: (Tick, RangeId)? = none,  // When it was merged away, and into which range.
+}
+
+type Family { root: RangeId, lives: Map<RangeId, Life> }
+
+fn Family.new(whole: Descriptor, history: [(Tick, Event)]) -> Family {
+  var lives = Map<RangeId, Life>()
+  lives[whole.id()] = Life { name: "r1", first: whole, born_at: 0 }
+  for (tick, event) in history {
+    if event is :change(:split(left, right)) {
+      lives[left.id()].children.push(right.id())
+      lives[right.id()] = Life {
+        name: "r{lives.size + 1}",
+        first: right,
+        born_at: tick,
+        parent: left.id(),
+      }
+    } else if event is :change(:merged(merge, _)) {
+      lives[merge.left.id()].absorbed.push(merge.right.id())
+      lives[merge.right.id()].end = (tick, merge.left.id())
+    }
+  }
+
+  Family { root: whole.id(), lives }
+}
+
+fn Family.name(self, range: RangeId) -> Str { @lives[range].name }
+
+fn keys_text(descriptor: Descriptor) -> Text { "[{descriptor.start}, {descriptor.end})" }
+
+fn table_text(rows: [List<Text>], alignments: [unicode.Align]) -> Text {
+  unicode.format_table(rows, alignments).lines().map(line => "  {line}\n").join("")
+}
+
+// The ranges of a cluster that has settled, with their ancestry, and totals for the run.
+pub fn summary(cluster: Cluster) -> Text {
+  family = Family(cluster.whole(), cluster.history)
+  "Ranges\n{ranges_text(cluster, family)}\n"
+    + "Ancestry\n{table_text(family.tree(), [])}\n"
+    + "Totals\n{totals_text(cluster)}"
+}
+
+fn ranges_text(cluster: Cluster, family: Family) -> Text {
+  var rows: List<List<Text>> = [["range", "keys", "generation", "rows", "split from", "absorbed"]]
+  for owner in cluster.audit.owners {
+    range = owner.descriptor.id()
+    life = family.lives[range]
+    rows.push([
+      life.name,
+      keys_text(owner.descriptor),
+      "{owner.descriptor.generation}",
+      "{cluster.nodes[0].replicas[range].range.rows.size}",
+      if life.parent is some(parent) { family.name(parent) } else { "-" },
+      if life.absorbed.is_empty() {
+        "-"
+      } else {
+        life.absorbed.map(each => family.name(each)).join(" ")
+      },
+    ])
+  }
+
+  table_text(rows, [:left, :left, :right, :right])
+}
+
+// A row for each range, and below it those of the ranges that were split from it. A stack stands
+// in for recursion, since a long run can make the tree as deep as it likes.
+fn Family.tree(self) -> List<List<Text>> {
+  var rows = List<List<Text>>()
+  var pending: List<(RangeId, Text, Text)> = [(@root, "", "")]
+  while pending.pop() is some((range, branch, indent)) {
+    life = @lives[range]
+    birth = if life.parent is none { "began as" } else { "split off as" }
+    fate: Text = if life.end is some((tick, into)) {
+      "merged into {@name(into)} at tick {tick}"
+    } else {
+      "live"
+    }
+
+    rows.push([
+      "{branch}{life.name}",
+      "{birth} {keys_text(life.first)} at tick {life.born_at}",
+      fate,
+    ])
+    for i, child in reverse life.children {
+      is_last = i == life.children.size - 1
+      pending.push(
+        if is_last {
+          (child, "{indent}└─", "{indent}  ")
+        } else {
+          (child, "{indent}├─", "{indent}│ ")
+        }
+      )
+    }
+  }
+
+  rows
+}
+
+fn totals_text(cluster: Cluster) -> Text {
+  events = cluster.history.map(((_, event)) => event)
+  totals: List<(Text, Int)> = [
+    ("ticks", cluster.now),
+    ("packets sent", cluster.network.sent),
+    ("crashes", events.count(event => event is :crash(_))),
+    ("partitions", events.count(event => event is :partition(_))),
+    ("splits", events.count(event => event is :change(:split(_, _)))),
+    ("merges committed", events.count(event => event is :change(:merged(_, _)))),
+    ("merges aborted", events.count(event => event is :change(:aborted(_)))),
+    ("frozen ranges resumed", events.count(event => event is :change(:resumed(_)))),
+    ("operations served", cluster.counts.operations),
+    ("refusals for an old map", cluster.counts.old_map_refusals),
+    ("refusals while frozen", cluster.counts.frozen_refusals),
+    ("catch-ups by snapshot", cluster.counts.snapshots),
+  ]
+
+  var rows = List<List<Text>>()
+  for (name, count) in totals { rows.push([name, "{count}"]) }
+  table_text(rows, [:left, :right])
+}
+
+// Every fault and every change of shape, in order.
+pub fn timeline(cluster: Cluster) -> Text {
+  family = Family(cluster.whole(), cluster.history)
+  var rows = List<List<Text>>()
+  for (tick, event) in cluster.history { rows.push(["{tick}", family.event_text(event)]) }
+  "History\n{table_text(rows, [:right])}"
+}
+
+fn Family.event_text(self, event: Event) -> Text {
+  match event {
+    :change(change) => @change_text(change)
+    :crash(server) => "server {server} crashes"
+    :restart(server) => "server {server} restarts"
+    :partition(cut_off) =>
+      "the network cuts off {cut_off.map(server => "server {server}").join(", ")}"
+    :heal => "the network heals"
+  }
+}
+
+fn Family.change_text(self, change: Change) -> Text {
+  match change {
+    :split(left, right) => "{@name(left.id())} splits, keeping {keys_text(left)} and giving {keys_text(right)} to {@name(right.id())}"
+    :froze(merge) => "{@name(merge.right.id())} freezes for a merge into {@name(merge.left.id())}"
+    :merged(merge, joined) =>
+      "{@name(merge.left.id())} absorbs {@name(merge.right.id())}, and now has {keys_text(joined)}"
+    :aborted(merge) => "{@name(merge.left.id())} aborts its merge with {@name(merge.right.id())}"
+    :resumed(merge) => "{@name(merge.right.id())} resumes"
+  }
+}

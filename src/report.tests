@@ -1,0 +1,65 @@
+import random
+import ./descriptor { Key, Merge, whole_table }
+import ./node { Settings }
+import ./range { Action, Operation }
+
+const whole = whole_table(100)
+
+// r2 and r4 are split from r1, and r3 from r2. Then r4 aborts a merge with r2, and r2 absorbs r3.
+fn sample_history() -> List<(Tick, Event)> {
+  (r1, r2) = whole.halves(50)
+  (smaller_r2, r3) = r2.halves(80)
+  (smaller_r1, r4) = r1.halves(20)
+  failed = Merge { left: r4, right: smaller_r2 }
+  merge = Merge { left: smaller_r2.renewed(), right: r3 }
+  [
+    (10, :change(:split(r1, r2))),
+    (20, :change(:split(smaller_r2, r3))),
+    (30, :change(:split(smaller_r1, r4))),
+    (40, :change(:froze(failed))),
+    (45, :partition([0, 2])),
+    (50, :change(:aborted(failed))),
+    (60, :change(:resumed(failed))),
+    (70, :change(:merged(merge, merge.joined()))),
+  ]
+}
+
+test "the ancestry has each range below the one that it was split from" {
+  expect table_text(Family(whole, sample_history()).tree(), []).lines() == [
+    "  r1      began as [0, 100) at tick 0        live",
+    "  ├─r2    split off as [50, 100) at tick 10  live",
+    "  │ └─r3  split off as [80, 100) at tick 20  merged into r2 at tick 70",
+    "  └─r4    split off as [20, 50) at tick 30   live",
+  ]
+}
+
+test "events are told by the ranges' names" {
+  family = Family(whole, sample_history())
+  expect sample_history()[2..].map(((_, event)) => family.event_text(event)) == [
+    "r1 splits, keeping [0, 20) and giving [20, 50) to r4",
+    "r2 freezes for a merge into r4",
+    "the network cuts off server 0, server 2",
+    "r4 aborts its merge with r2",
+    "r2 resumes",
+    "r2 absorbs r3, and now has [50, 100)",
+  ]
+}
+
+fn Cluster.do_all(edit self, keys: [Key], action: Action) {
+  for key in keys {
+    @start(0, Operation { key, action })
+    while not (@is_idle() and @has_settled()) { @tick() }
+  }
+}
+
+test "the ranges are listed in order, with what each came from" {
+  var cluster =
+    Cluster(Settings { server_count: 3, key_count: 100, max_rows: 2 }, 1, 0, random.new(1))
+  cluster.do_all([10, 20, 30, 40], :put(1))
+  cluster.do_all([20], :delete)
+  expect ranges_text(cluster, Family(whole, cluster.history)).lines() == [
+    "  range  keys       generation  rows  split from  absorbed",
+    "  r1     [0, 30)             4     1  -           r2",
+    "  r3     [30, 100)           3     2  r2          -",
+  ]
+}
