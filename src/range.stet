@@ -90,6 +90,15 @@ pub fn Range.apply(edit self, command: Command) -> Effect {
   claim if result is :ignored { identical(self, old self) }
   claim is_transition(old self, command, result, self)
 
+  // A request that carries an old generation is refused, and a frozen range serves nothing.
+  claim if command is :request(request) and request.generation < (old @descriptor).generation {
+    result is :answered(:stale_map) and identical(self, old self)
+  }
+
+  claim if command is :request(_) and old @status is :frozen(_) {
+    result is :answered(:stale_map | :frozen)
+  }
+
   // Nothing changes a frozen range but the release from its own merge.
   claim if old @status is :frozen(merge) and not (command is :release(ended) and ended == merge) {
     identical(self, old self)
