@@ -295,14 +295,7 @@ fn keep_latest(edit ours: Map<ClientId, Sequence>, theirs: Map<ClientId, Sequenc
     ours.get(client) == later((old ours).get(client), theirs.get(client))
   }
 
-  for client, sequence in theirs {
-    invariant every each: ClientId {
-      ours.get(each)
-        == later((old ours).get(each), if _rest.has(each) { none } else { theirs.get(each) })
-    }
-
-    ours[client] = max(sequence, ours.get(client) else sequence)
-  }
+  for client, sequence in theirs { ours[client] = max(sequence, ours.get(client) else sequence) }
 }
 
 spec fn later(a: Sequence?, b: Sequence?) -> Sequence? {

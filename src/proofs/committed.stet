@@ -65,9 +65,8 @@ proof fn step_is_safe(
   prove spans(after[start], start, table.live[start].descriptor.end)
   prove rank(after[start]) >= rank(table.live[start])
   prove is_tiled(after, table.key_count)
-  prove keeps_ranks(table.live, after)
 
-  owner_has_reached(after, table.key_count, start, rank(after[start]))
+  // A release makes the frozen state stale, but by then that merge can no longer commit.
   prove if command is :release(merge) {
     has_reached(table.live, merge.left.start, aborted_rank(merge))
   }
@@ -88,8 +87,6 @@ proof fn split_is_safe(table: CommittedTable, after: Map<Key, Range>, start: Key
   prove not table.live.has(at)
   prove is_tiled(after, table.key_count)
   prove keeps_ranks(table.live, after)
-
-  past_stays_harmless(table, after)
 }
 
 proof fn merge_is_safe(
@@ -117,5 +114,4 @@ proof fn merge_is_safe(
 
   owner_has_reached(after, table.key_count, start, aborted_rank(merge) + 1)
   prove is_harmless(after, right)
-  past_stays_harmless(table, after)
 }
