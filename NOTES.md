@@ -15,3 +15,18 @@
 5. The replicas of a range apply the same entries in the same order.
 6. While a majority of the servers are up and in touch, every key gets served, every merge ends,
    and their lagging replicas catch up or are dropped.
+
+## Other rules that a user would notice
+- A range splits at its middle row. The left half keeps the range's name, as does the left range of
+  a merge.
+- A split adds 1 to the generation of both halves. A merged range's is 1 more than the higher of the
+  two. An aborted merge ends the generation of both ranges, though their keys stay the same.
+- A merge aborts if the right range has moved to a later generation, or hasn't frozen in 60 ticks.
+- The left range of a merge goes on serving. Neither range splits or joins another merge meanwhile.
+- A client retries an operation until it's served, so a refusal only delays it.
+- The numbers r1, r2 and so on are given in the order of birth, and never reused.
+- Each crash and partition lasts 20 to 300 ticks. Crashes may overlap, and take out every server.
+- A partition divides only the servers, and clients reach both sides. One server has no partitions.
+- Once the workload and the faults are over, no more packets are lost, and the run goes on until no
+  split or merge is due and every server has caught up.
+- 50,000 ticks with no operation served, split, merge or new fault count as a broken rule.
