@@ -30,7 +30,7 @@ It exits with 0 if every rule held, 1 if one broke (it then prints the history, 
 2 for a wrong option, and 3 if the output couldn't be written.
 
 Every group's heartbeats are simulated, so time grows with ranges × ticks: `--rows 10000` makes some
-700 ranges and takes about 20 seconds. Every range remembers each client's last write, so 20,000
+700 ranges and takes about 30 seconds. Every range remembers each client's last write, so 20,000
 clients on 1,400 ranges take about 4 GB.
 
 ## How it works
@@ -57,8 +57,9 @@ Of the code that applies a range's log entries:
 - A read gives the range's row, and a write changes just that row. A range never applies a write
   that it remembers applying, and splits and merges keep every row and that memory.
 
-Of the whole table, **supposing that each group agrees on one log**, and that a leader's view of its
-neighbors is some state that they've committed, however old:
+Of a model of the whole table, which runs that same code and the leaders' planner. It **supposes that
+each group agrees on one log**, and that a leader's view of its neighbors is some state that they've
+committed, however old:
 - Every key belongs to exactly one committed range, in whatever order the entries commit.
 - A release is only proposed once the left range has aborted that merge, and a merge that has
   committed is never aborted.
@@ -67,8 +68,10 @@ neighbors is some state that they've committed, however old:
 Of Raft, only this: no message lowers a member's term or commit index, or changes its vote in a term.
 
 ## What's only checked or tested
-Those two suppositions are only tested. So are restarts, snapshots, making and dropping replicas,
-the clients' maps, the report, and that operations and merges finish once a majority is back.
+Those two suppositions are only tested. So is the code around the proved functions, which hands them
+entries, proposes what the planner chose and sends the answers. So are restarts, snapshots, making
+and dropping replicas, the clients' maps, the report, that a split or a merge begins when it's due,
+and that operations and merges finish once a majority is back.
 
 In every run, an audit checks each applied entry and each accepted reply against a plain table. It
 looks for gaps and overlaps, old generations, early resumes, replicas that disagree, old reads, and
