@@ -102,6 +102,7 @@ test "a repeated write, an old read, a lost row and a false reply are caught" {
   expect audit.check_reply(reply) succeeds
   expect audit.check_reply(Reply { ..reply, sequence: 2 }) fails :false_reply
   expect audit.check_reply(Reply { ..reply, answer: :found(10) }) fails :false_reply
+  expect audit.check_reply(Reply { ..reply, answer: :frozen }) fails :false_reply
 }
 
 test "a replica that applies something else at the same index is caught" {
@@ -109,4 +110,20 @@ test "a replica that applies something else at the same index is caught" {
   first = audit.logs[whole.id()].entries[1]
   expect audit.observe(first) is none
   expect audit.observe(Applied { ..first, effect: :ignored }) fails :replicas_differ
+}
+
+test "a command where another replica had none is caught" {
+  var audit = Audit(whole)
+  request = Command.request(put_request(whole, 10))
+  effect = Effect.answered(:written)
+  second = Applied { index: 2, command: request, effect, descriptor: whole, status: :active }
+  _ = audit.observe(second)
+  expect audit.observe(Applied { ..second, index: 1 }) fails :replicas_differ
+}
+
+test "a row that a server keeps under an old descriptor is caught" {
+  var audit = after_split()
+  audit.see_put(merge.left, 10, merge.left)
+  expect audit.check_rows([with_rows(merge.left, [10]), Range(merge.right)]) succeeds
+  expect audit.check_rows([with_rows(whole, [10])]) fails :wrong_rows
 }

@@ -1,6 +1,6 @@
 import random
 import ./descriptor { Key }
-import ./range { Action }
+import ./range { Action, Answer }
 
 // So few keys and rows that ranges split and merge all the time, and often at the same keys.
 fn tiny_cluster(server_count: Size, loss: Percent, seed: u32) -> Cluster {
@@ -91,4 +91,41 @@ test "the rules hold through any faults, and then any majority can finish the wo
   }
 
   cluster.settle()
+}
+
+// Three servers that have all applied one write, of this value.
+fn with_one_row(value: Int) -> Cluster {
+  var cluster = tiny_cluster(3, 0, 1)
+  cluster.do_all([1], :put(value))
+  cluster
+}
+
+test "a reply that no log committed ends the run" {
+  var cluster = with_one_row(7)
+  cluster.start(0, Operation { key: 1, action: each(Action.get, :delete) })
+  answer = each(Answer.found(8), :written, :already_written)
+  forged = Reply { client: 0, sequence: 2, answer, owner: cluster.whole(), leader: none }
+  for server in 0..3 { cluster.crash(server) }
+  cluster.network.send(:to_client(forged), edit cluster.rng)
+  expect cluster.settle() fails :false_reply
+}
+
+test "a cluster doesn't settle with the wrong rows on any one server" {
+  var cluster = with_one_row(7)
+  expect cluster.has_settled()
+
+  server = each(0..3)
+  cluster.nodes[server] = with_one_row(8).nodes[server]
+  expect cluster.has_settled() fails :wrong_rows
+}
+
+test "a server that applies another entry than the rest did ends the run" {
+  var cluster = with_one_row(7)
+  server = each(0..3)
+  cluster.nodes[server] = with_one_row(8).nodes[server]
+
+  // After a crash, it applies its log again.
+  cluster.crash(server)
+  cluster.restart(server)
+  expect cluster.settle() fails :replicas_differ
 }

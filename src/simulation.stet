@@ -70,6 +70,9 @@ fn fault_steps(count: Size, goal: Goal, edit rng: Rng) -> List<Size> {
 }
 
 fn Simulation.run(edit self) {
+  // The command says that every server has the same rows, and this is the call that checks it.
+  claim if succeeds { last Cluster.has_settled returned true }
+
   while not (@workload.is_finished() and @cluster.is_idle()) or @has_faults_left() {
     @start_operations()
     @end_faults()

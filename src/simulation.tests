@@ -57,3 +57,14 @@ test "a stormy run reaches the hard cases" {
 test "a run that can't finish is reported" {
   expect run(Scenario { ..stormy, server_count: 5, loss: 100 }).violation == :stalled
 }
+
+test "a run doesn't end until every server has every range" {
+  Outcome { cluster, .. } = run(Scenario { ..stormy, seed: each(1, 2, 3) })
+  expect cluster.is_up.all(is_up => is_up) and cluster.cut_off.is_empty() and cluster.is_idle()
+  for node in cluster.nodes {
+    expect node.replicas
+        .map((_, replica) => replica.range.descriptor)
+        .sorted_by(range => range.start)
+      == cluster.audit.owners.map(owner => owner.descriptor)
+  }
+}
