@@ -129,3 +129,35 @@ test "a server that applies another entry than the rest did ends the run" {
   cluster.restart(server)
   expect cluster.settle() fails :replicas_differ
 }
+
+test "a crash loses all but the disk" {
+  var cluster = with_one_row(7)
+  whole = cluster.whole().id()
+  server = each(0..3)
+  before = cluster.nodes[server].replicas[whole]
+  expect before.member.leader() is not none and before.range.rows.get(1) == 7
+
+  cluster.crash(server)
+  cluster.restart(server)
+  after = cluster.nodes[server].replicas[whole]
+  expect after.member.leader() is none and after.member.commit == 0
+  expect after.applied == 0 and after.range.rows.is_empty()
+  expect after.member.term == before.member.term and after.member.log == before.member.log
+
+  cluster.settle()
+  expect cluster.nodes[server].replicas[whole].range.rows.get(1) == 7
+}
+
+test "a server that's down does nothing, and one that's cut off hears from no other" {
+  var cluster = with_one_row(7)
+  server = each(0..3)
+  before = cluster.nodes[server]
+  is_down = each(true, false)
+  if is_down { cluster.crash(server) } else { cluster.partition([server]) }
+  cluster.start(0, Operation { key: 1, action: :put(8) })
+  for _ in 0..1000 { cluster.tick() }
+
+  expect cluster.is_idle()
+  expect cluster.nodes[server].replicas[cluster.whole().id()].range.rows.get(1) == 7
+  if is_down { expect cluster.nodes[server] == before }
+}

@@ -156,3 +156,15 @@ test "a split can't be skipped by snapshot until its child is on a majority" {
   trio.run(500)
   expect trio.keys(2) == [[10], [60, 70]]
 }
+
+test "a crash restarts every replica" {
+  var trio = Trio()
+  trio.grow_and_split()
+  expect trio.nodes[0].replicas.count((_, replica) => replica.member.is_leader()) == 2
+
+  trio.nodes[0].restart()
+  expect trio.nodes[0].replicas.size == 2
+  for _, replica in trio.nodes[0].replicas {
+    expect replica.member.leader() is none and replica.applied == replica.member.log.base()
+  }
+}

@@ -38,3 +38,16 @@ test "a split's entry is kept while its child is young" {
   replica.compact_if_long(0)
   expect replica.member.log.base() == 5 and replica.may_plan()
 }
+
+test "a crash leaves just what a new replica would make of the same disk" {
+  var replica = lone_leader()
+  replica.member.propose(:split(whole_table(100), 50))
+  (left, right) = whole_table(100).halves(50)
+  replica.member.propose(:begin_merge(descriptor.Merge { left, right }))
+  _ = replica.catch_up()
+  replica.time_merge()
+  expect replica.young_children.size == 1 and replica.merging_ticks == 1
+
+  replica.restart()
+  expect replica == Replica { ..Replica(0, 1, replica.member.log.snapshot), member: replica.member }
+}

@@ -68,3 +68,17 @@ test "a run doesn't end until every server has every range" {
       == cluster.audit.owners.map(owner => owner.descriptor)
   }
 }
+
+test "each crash and partition lasts 20 to 300 ticks" {
+  history = run(stormy).cluster.history
+  for at, (start, event) in history {
+    end: cluster.Event = match event {
+      :crash(server) => :restart(server)
+      :partition(_) => :heal
+      else => continue
+    }
+
+    (tick, _) = history[at..].first_where(((_, later)) => later == end) else panic("it ends")
+    expect 20 <= tick - start <= 300
+  }
+}
