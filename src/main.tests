@@ -17,6 +17,43 @@ test "a run prints the ranges and their ancestry, and its seed repeats it" with 
   })
 }
 
+// What the command should print for a scenario.
+fn printed_for(scenario: Scenario) -> CommandResult {
+  CommandResult { exit_code: 0, stdout: output(simulation.run(scenario), false), stderr: "" }
+}
+
+test "every option reaches the run" with scenarios {
+  arguments = "--seed 9 --servers 3 --clients 2 --keys 500 --rows 30 --keep 11 --rounds 4 "
+    + "--max-rows 7 --crashes 6 --partitions 1 --loss 12"
+
+  scenario = Scenario {
+    seed: 9,
+    server_count: 3,
+    client_count: 2,
+    max_rows: 7,
+    goal: Goal { key_count: 500, peak_rows: 30, kept_rows: 11, rounds: 4 },
+    crashes: 6,
+    partitions: 1,
+    loss: 12,
+  }
+
+  expected = printed_for(scenario)
+  with_tool(() => { expect run_command(arguments) == expected })
+}
+
+test "the options that are left out have their defaults" {
+  expect Options { keep: none, history: false }.scenario() == Scenario {
+    seed: 1,
+    server_count: 5,
+    client_count: 4,
+    max_rows: 20,
+    goal: Goal { key_count: 10_000, peak_rows: 200, kept_rows: 40, rounds: 1 },
+    crashes: 8,
+    partitions: 3,
+    loss: 5,
+  }
+}
+
 test "options that make no sense are refused" with scenarios {
   (arguments, complaint) = each(
     ("--servers 0", "--servers"),

@@ -82,3 +82,23 @@ test "each crash and partition lasts 20 to 300 ticks" {
     expect 20 <= tick - start <= 300
   }
 }
+
+test "the cluster and the workload are made as the scenario says" {
+  loss = each(0, 10, 50)
+  simulation = Simulation(Scenario { ..stormy, loss })
+  cluster = simulation.cluster
+  settings = Settings { server_count: 3, key_count: 100, max_rows: 4 }
+  expect cluster.nodes == List.filled_by(3, id => node.Node(id, settings))
+  expect cluster.network.loss == loss and cluster.clients.size == 6
+  expect simulation.workload == Workload(stormy.goal)
+}
+
+test "a run does all of its rounds" {
+  rounds = each(1, 3)
+  var simulation = Simulation(Scenario { ..stormy, goal: Goal { ..stormy.goal, rounds } })
+  simulation.run()
+
+  // Each round deletes 55 rows, and each but the first puts as many back.
+  expect simulation.workload.steps_taken == 60 + 55 * (2 * rounds - 1)
+  expect simulation.cluster.counts.operations >= simulation.workload.steps_taken
+}
