@@ -18,6 +18,12 @@ pub type Client {
   last_server: ServerId = 0,
   ticks_until_send: Size = 0,
 }
+  // No reply, however late, takes the map back to an older generation.
+  claim every method {
+    every key: Key {
+      @map.newest(key).generation >= (old @map).newest(key).generation
+    }
+  }
 
 pub fn Client.new(id: ClientId, server_count: Size, key_count: Key) -> Client {
   Client { id, server_count, map: Directory(whole_table(key_count)) }
@@ -35,6 +41,12 @@ pub fn Client.start(edit self, operation: Operation) {
 
 // Returns the request to send now, and where to. An operation is sent until it's been served.
 pub fn Client.tick(edit self) -> (ServerId, Request)? {
+  // A request carries the newest generation that the client has heard of for its key.
+  claim if result is some((_, request)) {
+    newest = @map.newest(request.operation.key)
+    request.range == newest.id() and request.generation == newest.generation
+  }
+
   operation = try @pending
   if @ticks_until_send > 0 { @ticks_until_send -= 1 }
   if @ticks_until_send > 0 { return none }
@@ -58,6 +70,11 @@ pub fn Client.tick(edit self) -> (ServerId, Request)? {
 
 // Returns true if this reply finishes the operation.
 pub fn Client.receive(edit self, reply: Reply) -> Bool {
+  // Every reply mends the map.
+  claim every key in reply.owner.start..reply.owner.end {
+    @map.newest(key).generation >= reply.owner.generation
+  }
+
   @map.learn(reply.owner)
   if @is_idle() or reply.sequence != @sequence { return false }
   if reply.leader is some(leader) { @leaders[reply.owner.id()] = leader }
