@@ -3,9 +3,10 @@
 // each group agrees on one log.
 //
 // Any range may apply any command that a planner could ever have proposed, however late or often.
-part proofs/committed
+part proofs/committed, proofs/lineage
 
-import ./descriptor { Key, Merge, whole_table }
+import ./descriptor { Descriptor, Key, Merge, whole_table }
+import ./directory { Directory }
 import ./planner { MaxRows, Neighbors }
 import ./range { Command, Effect, Range, is_transition }
 
@@ -14,6 +15,7 @@ pub type CommittedTable {
   pub readonly live: Map<Key, Range>,  // By first key.
   pub readonly past: List<Range>,  // Every state that any range has been in. A replica shows one.
   pub readonly merged: List<Merge>,
+  pub readonly map: Directory,  // Any server's or client's. It may be shown any state of the past.
 }
   // There are no gaps and no overlaps.
   claim is_tiled(@live, @key_count)
@@ -23,11 +25,25 @@ pub type CommittedTable {
     every state in @past { state.status != :aborting(merge) }
   }
 
+  // A live range is never taken for one that was merged away.
+  claim every _, range in @live { not seems_gone(@map, range.descriptor) }
+
+  // Once a range is known to be gone it stays so, and no server makes a replica of it again.
+  claim every method {
+    every state in old @past {
+      if seems_gone(old @map, state.descriptor) { seems_gone(@map, state.descriptor) }
+    }
+  }
+
   // What keeps those true: anything that a stale replica shows is either still so, or harmless.
   claim every merge in @merged {
     has_reached(@live, merge.left.start, aborted_rank(merge) + 1)
   }
   claim every state in @past { is_harmless(@live, state) }
+  claim is_lineage(@live, @past)
+  claim is_drawn_from(@map, @past, @key_count)
+
+spec fn seems_gone(map: Directory, range: Descriptor) -> Bool { map.shows_gone(range.id()) }
 
 spec fn is_tiled(live: Map<Key, Range>, key_count: Key) -> Bool {
   live.has(0)
@@ -83,7 +99,7 @@ pub fn CommittedTable.new(key_count: Key) -> CommittedTable {
   first = Range(whole_table(key_count))
   var live = Map<Key, Range>()
   live[0] = first
-  CommittedTable { key_count, live, past: [first], merged: [] }
+  CommittedTable { key_count, live, past: [first], merged: [], map: Directory(first.descriptor) }
 }
 
 // What the planner proposes when its server's replicas are in any three states of the past.
@@ -130,7 +146,26 @@ pub fn CommittedTable.commit(edit self, start: Key, command: Command) -> Effect 
     proof step_is_safe(old self, @live, start, command, effect)
   }
 
+  proof lineage_goes_on(old self, @live, @past, start)
+  proof live_ranges_are_kept(@live, @past, @map, @key_count)
   effect
+}
+
+// The map learns of a state of the past, however old.
+pub fn CommittedTable.show(edit self, at: Size) {
+  require at < @past.size
+  spec seen = (old @past)[at].descriptor
+
+  // A range that's been merged away is recognized once a later owner of its first key is seen.
+  claim every state in @past {
+    range = state.descriptor
+    if seen.has(range.start) and seen.id() != range.id() and seen.generation >= range.born {
+      seems_gone(@map, range)
+    }
+  }
+
+  @map.learn(@past[at].descriptor)
+  proof live_ranges_are_kept(@live, @past, @map, @key_count)
 }
 
 // Every key belongs to exactly one committed range.

@@ -22,4 +22,12 @@ test "the planner's steps split a table and merge it again" {
 
   table.follow(own: 5, left: 0, right: 6, max_rows: 4)
   expect table.owner(99) == 0 and table.live[0].rows.keys() == [10, 60]
+
+  // The map takes the right half for gone once it has seen the merge, whatever it's shown later.
+  right_half = table.past[4].descriptor.id()
+  for at in 0..=6 { table.show(at) }
+  expect not table.map.is_merged_away(right_half)
+  table.show(7)
+  table.show(6)
+  expect table.map.is_merged_away(right_half)
 }

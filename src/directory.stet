@@ -81,7 +81,14 @@ pub fn Directory.learn(edit self, seen: Descriptor) {
 }
 
 // A range owns its first key for life, so any later owner of that key shows that it's gone.
+pub spec fn Directory.shows_gone(self, range: RangeId) -> Bool {
+  owner = @newest(range.start)
+  owner.generation > range.born and (owner.start != range.start or owner.born != range.born)
+}
+
 pub fn Directory.is_merged_away(self, range: RangeId) -> Bool {
+  claim result == @shows_gone(range)
+
   owner = @owner(range.start)
   owner.generation > range.born and owner.id() != range
 }

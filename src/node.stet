@@ -49,6 +49,12 @@ pub type Node {
   // forgotten, which could let a group that has been merged away commit something new.
   directory: Directory,
 }
+  // Nothing takes the map back to an older generation, not even a crash.
+  claim every method {
+    every key: Key {
+      @directory.newest(key).generation >= (old @directory).newest(key).generation
+    }
+  }
 
 pub fn Node.new(id: ServerId, settings: Settings) -> Node {
   whole = whole_table(settings.key_count)
@@ -173,6 +179,10 @@ fn Node.catch_up(edit self, range: RangeId, edit outbox: Outbox) {
 
 // Makes a replica, unless this server has one of that range, or knows that the range is gone.
 fn Node.adopt(edit self, snapshot: Snapshot<Range>) -> Bool {
+  spec range = snapshot.state.descriptor.id()
+  claim result == not ((old @replicas).has(range) or (old @directory).shows_gone(range))
+  claim if not result { identical(self, old self) }
+
   seen = snapshot.state.descriptor
   if @replicas.has(seen.id()) or @directory.is_merged_away(seen.id()) { return false }
   @replicas[seen.id()] = Replica(@id, @settings.server_count, snapshot)
@@ -181,6 +191,11 @@ fn Node.adopt(edit self, snapshot: Snapshot<Range>) -> Bool {
 }
 
 fn Node.learn(edit self, seen: Descriptor) {
+  // A replica is only dropped if the map shows that its range is gone.
+  claim every range, replica in old @replicas {
+    @directory.shows_gone(range) or (@replicas.has(range) and identical(@replicas[range], replica))
+  }
+
   @directory.learn(seen)
   @replicas.retain((range, _) => not (seen.has(range.start) and @directory.is_merged_away(range)))
 }

@@ -90,6 +90,10 @@ pub fn Range.apply(edit self, command: Command) -> Effect {
   claim if result is :ignored { identical(self, old self) }
   claim is_transition(old self, command, result, self)
 
+  // A range keeps its name for life, and a new one is named by the generation that it begins in.
+  claim @descriptor.id() == (old @descriptor).id()
+  claim if result is :split_off(right) { right.descriptor.born == right.descriptor.generation }
+
   // A request that carries an old generation is refused, and a frozen range serves nothing.
   claim if command is :request(request) and request.generation < (old @descriptor).generation {
     result is :answered(:stale_map) and identical(self, old self)
