@@ -1,7 +1,9 @@
 // One member of a majority-voting group, by the rules of Raft (Ongaro and Ousterhout, 2014). The
 // members never change. It knows nothing of ranges, and is driven by `tick` and `receive`.
+part raft_rules, proofs/raft
+
 import random { Rng }
-import ./raft_log { Entry, Index, Position, RaftLog, Snapshot, Term }
+import ./raft_log { Entry, Index, Position, RaftLog, Snapshot, Term, has_taken_in, is_rebased }
 
 pub type ServerId = Size  // From 0 to one less than the number of servers.
 
@@ -27,24 +29,34 @@ pub data Message<Command, State: Owned> {
 }
 
 // What a leader knows of a member's log. It sends the entries after `assumed`.
-data Progress { matched: Index, assumed: Index }
+pub data Progress { matched: Index, assumed: Index }
 
-type Role = follower(leader: ServerId?) | candidate(voters: Set<ServerId>) | leader(List<Progress>)
+pub type Role =
+  | follower(leader: ServerId?)
+  | candidate(voters: Set<ServerId>)
+  | leader(List<Progress>)
 
 pub type Member<Command: Copy, State: Owned> {
   // These are on disk.
-  id: ServerId,
-  server_count: Size,
+  pub readonly id: ServerId,
+  pub readonly server_count: Size,
   pub readonly term: Term,
-  voted_for: ServerId? = none,
+  pub readonly voted_for: ServerId? = none,
   pub readonly log: RaftLog<Command, State>,
 
   // These are lost in a crash.
   pub readonly commit: Index,
-  role: Role = :follower(none),
+  pub readonly role: Role = :follower(none),
   silent_ticks: Size = 0,
   ticks_until_send: Size = 0,
 }
+  claim if @role is :leader(members) { members.size == @server_count }
+
+  // A member's vote in a term is final, even through a crash.
+  claim every method { @term >= old @term }
+  claim every method {
+    if @term == old @term and old @voted_for is not none { @voted_for == old @voted_for }
+  }
 
 // The server must never have been in this group before, or it would forget its votes.
 pub fn Member.new<Command: Copy, State: Owned>(
@@ -52,12 +64,20 @@ pub fn Member.new<Command: Copy, State: Owned>(
   server_count: Size,
   take snapshot: Snapshot<State>,
 ) -> Member<Command, State> {
+  claim result.id == id and result.server_count == server_count
+  claim result.term == snapshot.last.term and result.voted_for is none
+  claim identical(result.log.snapshot, snapshot) and result.log.entries.is_empty()
+  claim result.commit == snapshot.last.index and result.role is :follower(_)
+
   last = snapshot.last
   Member { id, server_count, term: last.term, log: RaftLog(snapshot), commit: last.index }
 }
 
 // Forgets all that isn't on disk.
 pub fn Member.restart(edit self) {
+  claim has_same_disk(old self, self)
+  claim @commit == @log.snapshot.last.index and @role is :follower(none)
+
   @commit = @log.base()
   @role = :follower(none)
   @silent_ticks = 0
@@ -76,6 +96,7 @@ pub fn Member.is_leader(self) -> Bool { @role is :leader(_) }
 
 pub fn Member.propose(edit self, take command: Command) {
   require @is_leader()
+  claim has_appended(old self, command, self)
 
   @append(command)
 }
@@ -83,12 +104,17 @@ pub fn Member.propose(edit self, take command: Command) {
 // Replaces the committed entries with the state that they lead to.
 pub fn Member.compact(edit self, take state: State) {
   require @commit > @log.base()
+  claim has_same_vote(old self, self) and identical(@role, old @role) and @commit == old @commit
+  claim @log.snapshot.last == Position { term: (old @log).term_at(@commit), index: @commit }
+  claim identical(@log.snapshot.state.value, state) and is_rebased(old @log, @log.snapshot, @log)
 
   @log.rebase(Snapshot { last: @log.position(@commit), state: Frozen.of(state) })
 }
 
 // Stands for election. The votes are asked for at the next heartbeat.
 pub fn Member.campaign(edit self) {
+  claim has_campaigned(old self, self)
+
   @term += 1
   @voted_for = @id
   @role = :candidate(Set())
@@ -98,6 +124,9 @@ pub fn Member.campaign(edit self) {
 }
 
 pub fn Member.tick(edit self, edit rng: Rng) -> List<Message<Command, State>> {
+  claim is_unchanged(old self, self) or has_campaigned(old self, self)
+  claim every message in result { may_send(self, message) }
+
   if not @is_leader() {
     @silent_ticks += 1
     if @silent_ticks > min_election_ticks
@@ -131,9 +160,19 @@ pub fn Member.receive(
   edit self,
   take message: Message<Command, State>,
 ) -> Message<Command, State>? {
-  // A member's vote in a term is final, and what's committed stays so.
-  claim @term >= old @term and @commit >= old @commit
-  claim if @term == old @term and old @voted_for is not none { @voted_for == old @voted_for }
+  // What's committed stays so.
+  claim @commit >= old @commit
+
+  claim if result is some(reply) {
+    reply.from == @id and reply.to == message.from and reply.term == @term
+  }
+
+  // A message of an earlier term changes nothing.
+  claim if message.term < old @term {
+    identical(self, old self) and result is some(reply) and reply.body is :rejected(_)
+  } else {
+    has_handled((old self).in_term(message.term), message.from, message.body, result?.body, self)
+  }
 
   Message { from, term, body, .. } = take message
   if term > @term {
@@ -157,6 +196,8 @@ fn Member.handle(
   from: ServerId,
   take body: Body<Command, State>,
 ) -> Body<Command, State>? {
+  claim has_handled(old self, from, body, result, self)
+
   match take body {
     :request_vote(last) => return @consider_candidate(from, last)
     :append(after, entries, commit) => return @follow_entries(from, after, entries, commit)
@@ -187,6 +228,8 @@ fn Member.consider_candidate(edit self, from: ServerId, last: Position) -> Body<
 }
 
 fn Member.count_vote(edit self, from: ServerId) {
+  claim has_counted_vote(old self, from, self)
+
   if edit @role is :candidate(voters) {
     voters.add(from)
     if voters.size <= @server_count / 2 { return }
@@ -230,11 +273,15 @@ fn Member.follow_snapshot(
 }
 
 fn Member.entries_after(self, index: Index) -> Body<Command, State> {
+  claim is_from_log(self, result)
+
   if index < @log.base() { return :install(@log.snapshot) }
   :append(@log.position(index), copy @log.entries_after(index), @commit)
 }
 
 fn Member.append(edit self, take command: Command?) {
+  claim if old @role is :leader(_) { has_appended(old self, command, self) }
+
   @log.push(Entry { term: @term, command })
   @ticks_until_send = 0
   if edit @role is :leader(members) { members[@id].matched = @log.last().index }
@@ -242,8 +289,13 @@ fn Member.append(edit self, take command: Command?) {
 }
 
 fn Member.advance_commit(edit self) {
+  claim has_same_disk(old self, self) and identical(@role, old @role)
+  claim may_commit(old @commit, self)
+
   :leader(members) = @role else return
-  on_majority = members.map(member => member.matched).sorted()[(@server_count - 1) / 2]
+  matched = members.map(member => member.matched).sorted()
+  on_majority = matched[(@server_count - 1) / 2]
+  proof median_is_on_majority(members, matched, on_majority)
   if on_majority > @commit and @log.position(on_majority).term == @term {
     @commit = on_majority
     @ticks_until_send = 0
