@@ -16,8 +16,8 @@ pub spec data History {
   lasts: List<Position>,  // Where each member's log ends.
   ballots: SpecMap<(ServerId, Term), Ballot>,
   leaders: SpecMap<Term, ServerId>,
-  // The terms in each term's leader's log, by index. Index 0 stands for the first snapshot.
-  logs: SpecMap<Term, List<Term>>,
+  // For each term, the terms of the entries in its leader's log. Index 0 is the first snapshot.
+  logs: List<List<Term>>,
   // How much of a term's leader's log a member had while it was in that term.
   matched: SpecMap<(ServerId, Term), Index>,
 } where terms.size == size, lasts.size == size
