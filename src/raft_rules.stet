@@ -26,6 +26,10 @@ pub spec fn Member.in_term(self, term: Term) -> Member<Command, State> {
   Member { ..self, term, voted_for: none, role: :follower(none) }
 }
 
+pub spec fn Member.with_commit(self, commit: Index) -> Member<Command, State> {
+  Member { ..self, commit }
+}
+
 // The member in a new term, before it has counted its own vote.
 pub spec fn Member.as_candidate(self, term: Term) -> Member<Command, State> {
   Member { ..self, term, voted_for: @id, role: :candidate(Set()) }
@@ -67,6 +71,7 @@ pub spec fn has_appended<C: Copy, S: Owned>(
     and identical(after.log.snapshot, before.log.snapshot)
     and identical(after.log.entries, before.log.entries + [Entry { term: before.term, command }])
     and has_matched(before, before.id, after.log.end(), after)
+    and (after.role is :leader(members) and members.get(after.id)?.matched == after.log.end())
 }
 
 // A leader notes that one member has its log up to an index, and may then commit more.

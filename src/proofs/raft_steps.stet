@@ -30,6 +30,9 @@ pub spec fn is_by(actor: ServerId, before: History, after: History) -> Bool {
     and (every id in 0..before.size {
       id == actor or (after.terms[id] == before.terms[id] and after.lasts[id] == before.lasts[id])
     })
+    and (every id: ServerId, term: Term {
+      id == actor or after.ballots.get((id, term)) == before.ballots.get((id, term))
+    })
     and every term: Term {
       after.leaders.get(term) == actor
         or (after.leaders.get(term) == before.leaders.get(term)
