@@ -64,10 +64,7 @@ pub fn Member.new<Command: Copy, State: Owned>(
   server_count: Size,
   take snapshot: Snapshot<State>,
 ) -> Member<Command, State> {
-  claim result.id == id and result.server_count == server_count
-  claim result.term == snapshot.last.term and result.voted_for is none
-  claim identical(result.log.snapshot, snapshot) and result.log.entries.is_empty()
-  claim result.commit == snapshot.last.index and result.role is :follower(_)
+  claim is_new(result, id, server_count, snapshot)
 
   last = snapshot.last
   Member { id, server_count, term: last.term, log: RaftLog(snapshot), commit: last.index }
@@ -162,17 +159,7 @@ pub fn Member.receive(
 ) -> Message<Command, State>? {
   // What's committed stays so.
   claim @commit >= old @commit
-
-  claim if result is some(reply) {
-    reply.from == @id and reply.to == message.from and reply.term == @term
-  }
-
-  // A message of an earlier term changes nothing.
-  claim if message.term < old @term {
-    identical(self, old self) and result is some(reply) and reply.body is :rejected(_)
-  } else {
-    has_handled((old self).in_term(message.term), message.from, message.body, result?.body, self)
-  }
+  claim has_received(old self, message, result, self)
 
   Message { from, term, body, .. } = take message
   if term > @term {

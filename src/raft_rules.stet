@@ -20,6 +20,22 @@ pub spec fn is_unchanged<C: Copy, S: Owned>(before: Member<C, S>, after: Member<
     and identical(after.role, before.role)
 }
 
+pub spec fn is_new<C: Copy, S: Owned>(
+  member: Member<C, S>,
+  id: ServerId,
+  server_count: Size,
+  snapshot: Snapshot<S>,
+) -> Bool {
+  member.id == id
+    and member.server_count == server_count
+    and member.term == snapshot.last.term
+    and member.voted_for is none
+    and identical(member.log.snapshot, snapshot)
+    and member.log.entries.is_empty()
+    and member.commit == snapshot.last.index
+    and member.role is :follower(_)
+}
+
 // A member that hears of a later term starts it as a follower that hasn't voted.
 pub spec fn Member.in_term(self, term: Term) -> Member<Command, State> {
   if term <= @term { return self }
@@ -97,6 +113,25 @@ pub spec fn may_commit<C: Copy, S: Owned>(old_commit: Index, member: Member<C, S
       and member.log.term_at(member.commit) == member.term
       and member.role is :leader(members)
       and 2 * members.count(each => each.matched >= member.commit) > member.server_count)
+}
+
+// A message of an earlier term changes nothing, and is rejected.
+pub spec fn has_received<C: Copy, S: Owned>(
+  before: Member<C, S>,
+  message: Message<C, S>,
+  reply: Message<C, S>?,
+  after: Member<C, S>,
+) -> Bool {
+  if reply is some(sent)
+      and (sent.from, sent.to, sent.term) != (after.id, message.from, after.term) {
+    return false
+  }
+
+  if message.term < before.term {
+    return identical(after, before) and reply?.body is some(:rejected(_))
+  }
+
+  has_handled(before.in_term(message.term), message.from, message.body, reply?.body, after)
 }
 
 // What a member does with a message of its own term.
