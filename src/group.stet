@@ -24,6 +24,8 @@ pub type Group {
   pub readonly members: List<Member>,
   pub readonly sent: List<Message>,
   pub readonly past: List<Member>,  // Every state that any member has been in.
+  pub readonly proposed: List<Command>,
+  pub readonly snapshots: List<Snapshot<Range>>,  // The first one, and each that a member has made.
   ledger: ProofOnly<Ledger>,
 }
   // A term never has two leaders.
@@ -56,13 +58,18 @@ pub type Group {
     }
   }
 
+  // No command or snapshot is made up or altered on its way.
+  claim every state in @past { has_only_proposed(state.log, @proposed) }
+  claim every state in @past { is_among(state.log.snapshot, @snapshots) }
+
   // What keeps those true.
+  claim wrote_only_proposed(@ledger, @proposed)
+  claim every message in @sent { carries_only(message, @snapshots) }
+  claim every member in @members { is_among(member.log.snapshot, @snapshots) }
   claim is_accounted_for(@ledger, @members, @sent, @past)
 
   // The past is complete.
-  claim every member in @members {
-    any state in @past { identical(state, member) }
-  }
+  claim every member in @members { is_among(member, @past) }
   claim every method { (old @past).is_prefix_of(@past) }
 
 spec fn commit_the_same(a: Member, b: Member) -> Bool {
@@ -85,6 +92,18 @@ spec fn agree_at(a: Entries, b: Entries, index: Int) -> Bool {
       or identical(a.entry_at(index), b.entry_at(index)))
 }
 
+spec fn has_only_proposed(log: Entries, proposed: [Command]) -> Bool {
+  every entry in log.entries { is_proposed(entry.command, proposed) }
+}
+
+spec fn is_proposed(command: Command?, proposed: [Command]) -> Bool {
+  if command is some(given) { is_among(given, proposed) } else { true }
+}
+
+spec fn is_among<T: Exact>(item: T, items: [T]) -> Bool {
+  any other in items { identical(other, item) }
+}
+
 pub fn Group.new(size: Size, take first: Range) -> Group {
   require size > 0
 
@@ -93,7 +112,14 @@ pub fn Group.new(size: Size, take first: Range) -> Group {
   spec ledger = Ledger { history: first_history(size), written: SpecMap() }
   prove every member in members { ledger.fits(member) }
   proof accounts_give_safety(ledger, members, [], members)
-  Group { members, sent: [], past: members, ledger: proof_only(ledger) }
+  Group {
+    members,
+    sent: [],
+    past: members,
+    proposed: [],
+    snapshots: [snapshot],
+    ledger: proof_only(ledger),
+  }
 }
 
 // The member may stand for election, and sends whatever is due.
@@ -125,6 +151,7 @@ pub fn Group.propose(edit self, id: ServerId, command: Command) {
 
   var member = copy @members[id]
   member.propose(command)
+  @proposed.push(command)
   @record(
     member,
     [],
@@ -159,6 +186,7 @@ pub fn Group.compact(edit self, id: ServerId, take state: Range) {
 
   var member = copy @members[id]
   member.compact(state)
+  @snapshots.push(member.log.snapshot)
   proof compaction_fits(@ledger, @members[id], member)
   @record(member, [], proof_only(none), @ledger)
 }
@@ -179,6 +207,8 @@ fn Group.record(
   ledger: ProofOnly<Ledger>,
 ) {
   proved require moves_on(member.id, command, @ledger, ledger), ledger.fits(member)
+  proved require is_proposed(command, @proposed), is_among(member.log.snapshot, @snapshots)
+  proved require every message in messages { carries_only(message, @snapshots) }
   proved require has_led(member), every message in messages { is_backed(ledger, message) }
 
   @members[member.id] = member
@@ -208,5 +238,6 @@ fn Group.record(
     seen_stays(member.id, command, old @ledger, ledger, state)
   }
 
+  proof log_has_only_proposed(ledger, member, @proposed)
   proof accounts_give_safety(@ledger, @members, @sent, @past)
 }

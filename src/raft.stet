@@ -259,6 +259,8 @@ fn Member.follow_snapshot(
   :accepted(matched)
 }
 
+// This sends all of the rest, so that a follower only ever commits up to where a leader did. If it
+// stopped short, a newcomer could start from a snapshot that a deposed leader would then add to.
 fn Member.entries_after(self, index: Index) -> Body<Command, State> {
   claim is_from_log(self, result)
 

@@ -25,6 +25,27 @@ spec fn is_accounted_for(
     and every state in past { ledger.has_seen(state) and has_led(state) }
 }
 
+spec fn wrote_only_proposed(ledger: Ledger, proposed: [Command]) -> Bool {
+  every term: raft_log.Term, index: raft_log.Index {
+    if ledger.written.get((term, index)) is some(entry) { is_proposed(entry.command, proposed) }
+  }
+}
+
+spec fn carries_only(message: Message, snapshots: [Snapshot<Range>]) -> Bool {
+  if message.body is :install(snapshot) { is_among(snapshot, snapshots) } else { true }
+}
+
+proof fn log_has_only_proposed(ledger: Ledger, member: Member, proposed: [Command]) {
+  require ledger.has_seen(member), wrote_only_proposed(ledger, proposed)
+  claim has_only_proposed(member.log, proposed)
+
+  log = member.log
+  prove every at, entry in log.entries {
+    index = log.snapshot.last.index + at + 1
+    identical(entry, log.entry_at(index)) and ledger.is_written(index, entry)
+  }
+}
+
 spec fn last_term(member: Member) -> raft_log.Term { member.log.term_at(member.log.end()) }
 
 proof fn commits_agree(ledger: Ledger, a: Member, b: Member) {
