@@ -7,7 +7,7 @@ import ./planner { MaxRows, Neighbors }
 import ./raft { ServerId }
 import ./raft_log { Snapshot }
 import ./range { Answer, ClientId, Command, Range, Request, Sequence }
-import ./replica { Applied, Replica, first_snapshot }
+import ./replica { Applied, Replica, first_snapshot, has_restarted }
 
 // What all the servers of a table are configured with.
 pub data Settings {
@@ -65,6 +65,11 @@ pub fn Node.new(id: ServerId, settings: Settings) -> Node {
 
 // Forgets all that isn't on disk.
 pub fn Node.restart(edit self) {
+  claim identical(@directory, old @directory) and @replicas.size == (old @replicas).size
+  claim every range, before in old @replicas {
+    @replicas.get(range) is some(after) and has_restarted(before, after)
+  }
+
   for _, edit replica in @replicas { replica.restart() }
 }
 

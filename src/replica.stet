@@ -1,8 +1,8 @@
 // One server's copy of one range: its member of the range's group, and the state that the log has
 // led to so far.
 import ./descriptor { Descriptor, RangeId }
-import ./raft { Member, ServerId }
-import ./raft_log { Index, Position, Snapshot }
+import ./raft { Member, ServerId, has_same_disk }
+import ./raft_log { Index, Position, RaftLog, Snapshot }
 import ./range { Command, Effect, Range, Status }
 
 // How long a merge waits for the right range to freeze.
@@ -41,18 +41,38 @@ pub fn Replica.new(server: ServerId, server_count: Size, snapshot: Snapshot<Rang
 }
 
 pub fn Replica.restart(edit self) {
+  claim has_restarted(old self, self)
+
   @member.restart()
   @load_snapshot()
   @young_children.clear()
   @merging_ticks = 0
 }
 
+// The disk is as it was, and the replica starts again from its snapshot, as a follower.
+pub spec fn has_restarted(before: Replica, after: Replica) -> Bool {
+  snapshot = before.member.log.snapshot
+  has_same_disk(before.member, after.member)
+    and after.member.role is :follower(none)
+    and after.member.commit == snapshot.last.index
+    and after.applied == snapshot.last.index
+    and identical(after.range, snapshot.state.value)
+}
+
 // Applies all that's committed.
 pub fn Replica.catch_up(edit self) -> List<Applied> {
+  spec log = (old @member).log
+  spec start = max(old @applied, log.snapshot.last.index)
+  claim identical(@member, old @member) and @applied == max(start, @member.commit)
+  claim lists_commands(result, log, start, @applied)
+
   if @applied < @member.log.base() { @load_snapshot() }
 
   var done = List<Applied>()
   while @applied < @member.commit {
+    invariant start <= @applied <= max(start, @member.commit)
+    invariant lists_commands(done, log, start, @applied)
+
     @applied += 1
     command = @member.log.entry(@applied).command else continue
     effect = @range.apply(command)
@@ -69,11 +89,36 @@ pub fn Replica.catch_up(edit self) -> List<Applied> {
   done
 }
 
+// Whether `done` has each command of the log after `start` and up to `end`, once and in order.
+spec fn lists_commands(
+  done: [Applied],
+  log: RaftLog<Command, Range>,
+  start: Int,
+  end: Int,
+) -> Bool {
+  (every applied in done {
+    start < applied.index <= end
+      and log.keeps(applied.index)
+      and log.entry_at(applied.index).command is some(command)
+      and identical(command, applied.command)
+  })
+    and (every at in 1..done.size { done[at - 1].index < done[at].index })
+    and every index in start + 1..=end {
+      log.keeps(index)
+        and (log.entry_at(index).command is none or any applied in done { applied.index == index })
+    }
+}
+
 // Drops the applied entries once there are enough of them to pay for a snapshot. A split's entry is
 // kept while its child is young: a server that skipped it would get no replica of the child, whose
 // rows might then be on one server alone.
 pub fn Replica.compact_if_long(edit self, min_entries: Size) {
   require @applied == @member.commit
+
+  // A new snapshot has the state that the replica was in at that index.
+  claim identical(self, old self)
+    or (@member.log.snapshot.last.index == @applied
+      and identical(@member.log.snapshot.state.value, @range))
 
   is_long = @applied - @member.log.base() > max(min_entries, @range.rows.size)
   if is_long and @young_children.is_empty() { @member.compact(@range) }
