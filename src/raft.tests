@@ -111,3 +111,14 @@ test "members agree, whatever is lost, late or repeated, and whoever crashes" (s
     if committed.size > agreed.size { agreed = committed }
   }
 }
+
+test "a leader that's heard from is never deposed" {
+  var group = Group(3)
+  expect group.elect(0, [1, 2])
+  for _ in 0..500 {
+    group.exchange(0, [1, 2])
+    for id in 1..3 { expect group.members[id].tick(edit group.rng).is_empty() }
+  }
+
+  expect group.members.all(member => member.term == 1 and member.leader() == 0)
+}

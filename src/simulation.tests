@@ -39,9 +39,15 @@ test "any scenario ends with every rule kept, its rows on every server, and each
       == scenario.goal.kept_rows
   }
 
-  expect cluster.history.count(((_, event)) => event is :restart(_)) == scenario.crashes
-  expect cluster.history.count(((_, event)) => event is :heal)
-    == if scenario.server_count > 1 { scenario.partitions } else { 0 }
+  events = cluster.history.map(((_, event)) => event)
+  partitions = if scenario.server_count > 1 { scenario.partitions } else { 0 }
+  expect events.count(event => event is :crash(_)) == scenario.crashes
+  expect events.count(event => event is :restart(_)) == scenario.crashes
+  expect events.count(event => event is :heal) == partitions
+  expect partitions
+    == events.count(event => event is :partition(cut_off) and cut_off.size < scenario.server_count)
+
+  expect cluster.network.loss == 0
 }
 
 test "a stormy run reaches the hard cases" {
@@ -101,4 +107,14 @@ test "a run does all of its rounds" {
   // Each round deletes 55 rows, and each but the first puts as many back.
   expect simulation.workload.steps_taken == 60 + 55 * (2 * rounds - 1)
   expect simulation.cluster.counts.operations >= simulation.workload.steps_taken
+}
+
+test "a long run isn't taken for a stalled one, while it serves operations or begins faults" {
+  set_time_limit(120s)
+  (rounds, peak_rows, crashes) = each((6000, 1, 0), (1, 0, 400))
+  goal = Goal { key_count: 1, peak_rows, kept_rows: 0, rounds }
+  Outcome { cluster, violation } =
+    run(Scenario { ..stormy, server_count: 1, client_count: 1, goal, crashes, loss: 0 })
+
+  expect violation is none and cluster.now > 50_000
 }

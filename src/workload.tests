@@ -22,3 +22,14 @@ test "deletion waits for the last write" {
   while workload.next(false, edit rng) is some(operation) { expect operation.action is not :delete }
   expect workload.steps_taken == 5 and workload.next(true, edit rng) is not none
 }
+
+// Otherwise the audit couldn't tell an old read from a new one.
+test "every write has a value of its own" {
+  var workload = Workload(Goal { key_count: 10, peak_rows: 10, kept_rows: 0, rounds: 5 })
+  var rng = random.new(1), values = Set<Value>()
+  while workload.next(true, edit rng) is some(operation) {
+    if operation.action is :put(value) { expect values.add(value) }
+  }
+
+  expect values.size > 50
+}
