@@ -63,3 +63,30 @@ test "the ranges are listed in order, with what each came from" {
     "  r3     [30, 100)           3     2  r2          -",
   ]
 }
+
+test "the totals count each kind of event, and the packets" {
+  var cluster =
+    Cluster(Settings { server_count: 3, key_count: 100, max_rows: 2 }, 1, 0, random.new(1))
+  cluster.do_all([10, 20, 30, 40], :put(1))
+  cluster.do_all([20], :delete)
+  for server in 0..3 { cluster.crash(server) }
+  cluster.restart(0)
+  for cut_off in [0, 1, 2, 0] { cluster.partition([cut_off]) }
+  cluster.partition([])
+
+  expect cluster.network.sent > 0 and cluster.counts.old_map_refusals > 0
+  expect totals_text(cluster).lines().map(line => line.words().list().join(" ")) == [
+    "ticks {cluster.now}",
+    "packets sent {cluster.network.sent}",
+    "crashes 3",
+    "partitions 4",
+    "splits 2",
+    "merges committed 1",
+    "merges aborted 0",
+    "frozen ranges resumed 0",
+    "operations served 5",
+    "refusals for an old map {cluster.counts.old_map_refusals}",
+    "refusals while frozen 0",
+    "catch-ups by snapshot 0",
+  ]
+}
