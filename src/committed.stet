@@ -165,7 +165,6 @@ pub fn CommittedTable.show(edit self, at: Size) {
   }
 
   @map.learn(@past[at].descriptor)
-  proof live_ranges_are_kept(@live, @past, @map, @key_count)
 }
 
 // Every key belongs to exactly one committed range.

@@ -54,7 +54,6 @@ pub fn Directory.owner(self, key: Key) -> Descriptor {
   claim result == @newest(key)
 
   at = @position(key)
-  proof piece_gives_owner(@pieces, at, key)
   @pieces[at].owner
 }
 

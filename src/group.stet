@@ -110,7 +110,6 @@ pub fn Group.new(size: Size, take first: Range) -> Group {
   snapshot = Snapshot { last: Position { term: 0, index: 0 }, state: Frozen.of(first) }
   members = List.filled_by(size, id => raft.Member<Command, Range>(id, size, snapshot))
   spec ledger = Ledger { history: first_history(size), written: SpecMap() }
-  prove every member in members { ledger.fits(member) }
   proof accounts_give_safety(ledger, members, [], members)
   Group {
     members,
@@ -177,7 +176,6 @@ pub fn Group.deliver(edit self, at: Size) {
 pub fn Group.restart(edit self, id: ServerId) {
   var member = copy @members[id]
   member.restart()
-  proof restart_fits(@ledger, @members[id], member)
   @record(member, [], proof_only(none), @ledger)
 }
 
@@ -187,7 +185,6 @@ pub fn Group.compact(edit self, id: ServerId, take state: Range) {
   var member = copy @members[id]
   member.compact(state)
   @snapshots.push(member.log.snapshot)
-  proof compaction_fits(@ledger, @members[id], member)
   @record(member, [], proof_only(none), @ledger)
 }
 

@@ -85,12 +85,7 @@ pub fn RaftLog.accept(edit self, after: Index, take entries: List<Entry<Command>
   claim if after <= (old self).end() { has_taken_in(old self, after, entries, self) }
 
   var index = after
-  for done, entry in take entries {
-    invariant index == after + done
-    invariant if after <= (old self).end() {
-      has_taken_in(old self, after, (old entries)[..done], self)
-    }
-
+  for entry in take entries {
     index += 1
     if @has(Position { term: entry.term, index }) { continue }
     @entries.truncate(index - @base() - 1)

@@ -70,9 +70,6 @@ pub fn Replica.catch_up(edit self) -> List<Applied> {
 
   var done = List<Applied>()
   while @applied < @member.commit {
-    invariant start <= @applied <= max(start, @member.commit)
-    invariant lists_commands(done, log, start, @applied)
-
     @applied += 1
     command = @member.log.entry(@applied).command else continue
     effect = @range.apply(command)

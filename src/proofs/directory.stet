@@ -31,10 +31,8 @@ proof fn dividing_keeps_owners(before: [Piece], after: [Piece], at: Int, start: 
   claim is_in_order(after)
   claim every key: Key { owner_in(after, key) == owner_in(before, key) }
 
-  prove is_in_order(after)
   prove every key: Key { owner_in(after, key) == owner_in(before, key) } by {
     i = position_in(after, key)
-    piece_gives_owner(after, i, key)
     piece_gives_owner(before, if i <= at { i } else { i - 1 }, key)
   }
 }
@@ -60,14 +58,12 @@ proof fn renewing_changes_owners(
       == if seen.has(key) and seen.generation > known.generation { seen } else { known }
   }
 
-  prove is_in_order(after)
   prove every key: Key {
     known = owner_in(before, key)
     owner_in(after, key)
       == if seen.has(key) and seen.generation > known.generation { seen } else { known }
   } by {
     at = position_in(before, key)
-    piece_gives_owner(before, at, key)
     piece_gives_owner(after, at, key)
   }
 }

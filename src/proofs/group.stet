@@ -38,12 +38,6 @@ spec fn carries_only(message: Message, snapshots: [Snapshot<Range>]) -> Bool {
 proof fn log_has_only_proposed(ledger: Ledger, member: Member, proposed: [Command]) {
   require ledger.has_seen(member), wrote_only_proposed(ledger, proposed)
   claim has_only_proposed(member.log, proposed)
-
-  log = member.log
-  prove every at, entry in log.entries {
-    index = log.snapshot.last.index + at + 1
-    identical(entry, log.entry_at(index)) and ledger.is_written(index, entry)
-  }
 }
 
 spec fn last_term(member: Member) -> raft_log.Term { member.log.term_at(member.log.end()) }
@@ -52,7 +46,6 @@ proof fn commits_agree(ledger: Ledger, a: Member, b: Member) {
   require ledger.is_sound(), ledger.has_seen(a), ledger.has_seen(b)
   claim commit_the_same(a, b)
 
-  logs_match_up_to(ledger.history, last_term(a), committed_position(a))
   logs_match_up_to(ledger.history, last_term(b), committed_position(b))
   chosen_positions_agree(ledger.history, committed_position(a), committed_position(b))
 }
@@ -62,9 +55,6 @@ proof fn log_has_committed(ledger: Ledger, holder: Member, state: Member) {
   require state.commit <= holder.log.end()
   require ledger.history.has(last_term(holder), committed_position(state))
   claim has_committed_entries(holder.log, state)
-
-  logs_match_up_to(ledger.history, last_term(holder), committed_position(state))
-  logs_match_up_to(ledger.history, last_term(state), committed_position(state))
 }
 
 proof fn later_leader_has_committed(ledger: Ledger, leader: Member, state: Member) {
@@ -75,8 +65,6 @@ proof fn later_leader_has_committed(ledger: Ledger, leader: Member, state: Membe
   position = committed_position(state)
   logs_match_up_to(ledger.history, last_term(state), position)
   later_leader_has_chosen(ledger.history, position, leader.term)
-  prove state.commit <= leader.log.end()
-  log_has_committed(ledger, leader, state)
 }
 
 proof fn majority_has_committed(ledger: Ledger, members: [Member], state: Member) {
@@ -99,9 +87,6 @@ proof fn majority_has_committed(ledger: Ledger, members: [Member], state: Member
     id => history.accepted(id, position),
     id => id < members.size and has_committed_entries(members[id].log, state),
   )
-  prove members.count(member => has_committed_entries(member.log, state))
-    == everyone(members.size)
-      .count(id => id < members.size and has_committed_entries(members[id].log, state))
 }
 
 proof fn accounts_give_safety(ledger: Ledger, members: [Member], sent: [Message], past: [Member]) {
@@ -133,20 +118,6 @@ proof fn accounts_give_safety(ledger: Ledger, members: [Member], sent: [Message]
   } by {
     later_leader_has_committed(ledger, leader, state)
   }
-}
-
-proof fn restart_fits(ledger: Ledger, before: Member, after: Member) {
-  require ledger.is_sound(), ledger.fits(before), raft.has_same_disk(before, after)
-  require after.commit == after.log.snapshot.last.index, after.role is :follower(_)
-  claim ledger.fits(after)
-}
-
-proof fn compaction_fits(ledger: Ledger, before: Member, after: Member) {
-  require ledger.is_sound(), ledger.fits(before), raft.has_same_vote(before, after)
-  require identical(after.role, before.role), after.commit == before.commit
-  require after.log.snapshot.last == committed_position(before)
-  require raft_log.is_rebased(before.log, after.log.snapshot, after.log)
-  claim ledger.fits(after), last_term(after) == last_term(before)
 }
 
 spec fn received(

@@ -8,7 +8,4 @@ proof fn median_is_on_majority(members: [Progress], matched: [Index], median: In
 
   middle = (members.size - 1) / 2
   prove matched[middle..].count(index => index >= median) == members.size - middle
-  prove matched.count(index => index >= median) >= members.size - middle
-  prove members.map(member => member.matched).count(index => index >= median)
-    == matched.count(index => index >= median)
 }

@@ -167,14 +167,13 @@ pub proof fn majorities_meet(
 ) {
   require 2 * everyone(size).count(first) > size, 2 * everyone(size).count(second) > size
   claim any id in 0..size { first(id) and second(id) }
-
-  counts_overlap(everyone(size), first, second)
 }
 
 pub proof fn one_is_elected(history: History, term: Term, a: ServerId, b: ServerId) {
   require history.is_elected(a, term), history.is_elected(b, term)
   claim a == b
 
+  // Some member is in both majorities, and it has one ballot in the term.
   majorities_meet(history.size, id => history.voted(id, term, a), id => history.voted(id, term, b))
 }
 
@@ -215,11 +214,9 @@ pub proof fn chosen_positions_agree(history: History, a: Position, b: Position) 
     history.log(a.term)[index] == history.log(b.term)[index]
   }
 
+  // Neither is lost, so the leader of the later one's term has both.
   chosen_is_not_lost(history, a)
   chosen_is_not_lost(history, b)
-  term = max(a.term, b.term)
-  later_leader_has_chosen(history, a, term)
-  later_leader_has_chosen(history, b, term)
-  logs_match_up_to(history, term, a)
-  logs_match_up_to(history, term, b)
+  later_leader_has_chosen(history, a, max(a.term, b.term))
+  later_leader_has_chosen(history, b, max(a.term, b.term))
 }

@@ -167,7 +167,6 @@ pub proof fn sent_is_backed(ledger: Ledger, member: Member, message: Message) {
 
   if member.role is :leader(_) {
     logs_match_up_to(ledger.history, member.term, ledger.history.lasts[member.id])
-    prove lies_on(member.log, ledger.history.log(member.term))
   }
 }
 
@@ -191,17 +190,14 @@ pub proof fn commit_is_chosen(ledger: Ledger, before: Member, after: Member) {
 
   history = ledger.history
   if after.commit != before.commit and after.role is :leader(members) {
+    // The entry is of the leader's own term, so each member that has matched it has accepted it.
     position = committed_position(after)
-    logs_match_up_to(history, after.term, history.lasts[after.id])
     prove history.has(after.term, position)
-    prove members.count(each => each.matched >= after.commit) == everyone(history.size)
-      .count(id => id < members.size and members[id].matched >= after.commit)
     count_grows(
       history.size,
       id => id < members.size and members[id].matched >= after.commit,
       id => history.accepted(id, position),
     )
-    prove history.is_chosen(position)
   }
 }
 

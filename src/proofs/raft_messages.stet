@@ -20,9 +20,7 @@ proof fn leader_has_committed(ledger: Ledger, member: Member) {
 
   history = ledger.history
   position = committed_position(member)
-  logs_match_up_to(history, history.lasts[member.id].term, position)
   later_leader_has_chosen(history, position, member.term)
-  logs_match_up_to(history, member.term, position)
 }
 
 // A log that reaches one of its leader's positions is the same as the leader's up to there.
@@ -40,13 +38,7 @@ proof fn reached_is_shared(ledger: Ledger, member: Member, position: Position) {
     }
   }
 
-  history = ledger.history
-  last = history.lasts[member.id]
   leader_has_committed(ledger, member)
-  logs_match_up_to(history, member.term, position)
-  logs_match_up_to(history, member.term, member.log.snapshot.last)
-  logs_match_up_to(history, last.term, member.log.snapshot.last)
-  if history.has(last.term, position) { logs_match_up_to(history, last.term, position) }
 }
 
 // A log that already reaches `tip` is kept, and any other becomes the leader's up to there.
@@ -86,15 +78,7 @@ proof fn entries_catch_up(
   claim has_caught_up(ledger, before, tip, after)
 
   leader_has_committed(ledger, before)
-  reached_is_shared(ledger, before, previous)
   reached_is_shared(ledger, before, tip)
-  if before.log.reaches(tip.term, tip.index) {
-    prove every at, entry in entries { before.log.reaches(entry.term, previous.index + at + 1) }
-  } else {
-    prove entries.size > 0 and entries[entries.size - 1].term == tip.term
-    prove after.log.end() == tip.index
-    prove lies_on(after.log, ledger.history.log(before.term))
-  }
 }
 
 spec fn followed(

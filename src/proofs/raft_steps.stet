@@ -63,10 +63,6 @@ pub spec fn is_step(actor: ServerId, before: History, after: History) -> Bool {
 pub proof fn steps_join(actor: ServerId, first: History, second: History, third: History) {
   require is_step(actor, first, second), is_step(actor, second, third)
   claim is_step(actor, first, third)
-
-  prove extends(first, third)
-  prove is_by(actor, first, third)
-  prove keeps_chosen(first, third)
 }
 
 pub proof fn count_grows(size: Size, was: fn(ServerId) -> Bool, now: fn(ServerId) -> Bool) {
@@ -90,8 +86,6 @@ proof fn majorities_stay(before: History, after: History) {
 
   claim every position: Position {
     if before.is_lost(position) { after.is_lost(position) }
-  } by {
-    count_grows(before.size, id => before.missed(id, position), id => after.missed(id, position))
   }
 
   claim every position: Position {
@@ -106,12 +100,6 @@ proof fn majorities_stay(before: History, after: History) {
 
   claim every candidate: ServerId, term: Term {
     if before.is_elected(candidate, term) { after.is_elected(candidate, term) }
-  } by {
-    count_grows(
-      before.size,
-      id => before.voted(id, term, candidate),
-      id => after.voted(id, term, candidate),
-    )
   }
 }
 
@@ -168,12 +156,6 @@ proof fn newer_log_keeps(history: History, older: Position, newer: Position, pos
   require history.is_sound(), history.has(newer.term, newer), history.leads_to(position, older)
   require newer.term > older.term or (newer.term == older.term and newer.index >= older.index)
   claim history.leads_to(position, newer) or history.is_lost(position)
-
-  logs_match_up_to(history, older.term, position)
-  if newer.term > older.term and not history.is_lost(position) {
-    prove history.has(newer.term, position)
-    prove position.index <= newer.index
-  }
 }
 
 // A member votes, for itself or for another candidate.
@@ -337,10 +319,6 @@ proof fn shared_is_kept(
   require history.is_sound(), history.has(term, tip), not history.leads_to(tip, own)
   require history.has(term, position), history.leads_to(position, own)
   claim history.leads_to(position, tip)
-
-  logs_match_up_to(history, term, tip)
-  logs_match_up_to(history, term, position)
-  logs_match_up_to(history, own.term, position)
 }
 
 // A member takes in its leader's log as far as `tip`.
