@@ -66,10 +66,16 @@ pub fn Replica.catch_up(edit self) -> List<Applied> {
   claim identical(@member, old @member) and @applied == max(start, @member.commit)
   claim lists_commands(result, log, start, @applied)
 
+  // The range is what those commands make of it, or of the snapshot if that was further on.
+  spec first = if old @applied < start { log.snapshot.state.value } else { old @range }
+  claim replayed(first, result) is some(range) and identical(range, @range)
+
   if @applied < @member.log.base() { @load_snapshot() }
 
   var done = List<Applied>()
   while @applied < @member.commit {
+    invariant replayed(first, done) is some(range) and identical(range, @range)
+
     @applied += 1
     command = @member.log.entry(@applied).command else continue
     effect = @range.apply(command)
@@ -104,6 +110,17 @@ spec fn lists_commands(
       log.keeps(index)
         and (log.entry_at(index).command is none or any applied in done { applied.index == index })
     }
+}
+
+spec fn replayed(range: Range, done: [Applied]) -> Range? {
+  last = done.last() else return range
+  with_applied(try replayed(range, done[..done.size - 1]), last.command)
+}
+
+// A claim can't edit a range. To a proof, this is none if `apply` doesn't return.
+fn with_applied(take range: Range, command: Command) -> Range? {
+  _ = range.apply(command)
+  range
 }
 
 // Drops the applied entries once there are enough of them to pay for a snapshot. A split's entry is
