@@ -30,11 +30,6 @@ proof fn dividing_keeps_owners(before: [Piece], after: [Piece], at: Int, start: 
   require every i in at + 2..after.size { after[i] == before[i - 1] }
   claim is_in_order(after)
   claim every key: Key { owner_in(after, key) == owner_in(before, key) }
-
-  prove every key: Key { owner_in(after, key) == owner_in(before, key) } by {
-    i = position_in(after, key)
-    piece_gives_owner(before, if i <= at { i } else { i - 1 }, key)
-  }
 }
 
 proof fn renewing_changes_owners(

@@ -46,7 +46,6 @@ proof fn commits_agree(ledger: Ledger, a: Member, b: Member) {
   require ledger.is_sound(), ledger.has_seen(a), ledger.has_seen(b)
   claim commit_the_same(a, b)
 
-  logs_match_up_to(ledger.history, last_term(b), committed_position(b))
   chosen_positions_agree(ledger.history, committed_position(a), committed_position(b))
 }
 

@@ -214,9 +214,9 @@ pub proof fn chosen_positions_agree(history: History, a: Position, b: Position) 
     history.log(a.term)[index] == history.log(b.term)[index]
   }
 
-  // Neither is lost, so the leader of the later one's term has both.
   chosen_is_not_lost(history, a)
   chosen_is_not_lost(history, b)
-  later_leader_has_chosen(history, a, max(a.term, b.term))
-  later_leader_has_chosen(history, b, max(a.term, b.term))
+
+  // Neither is lost, so the leader of the later one's term has both.
+  prove history.has(max(a.term, b.term), a) and history.has(max(a.term, b.term), b)
 }

@@ -190,8 +190,9 @@ pub proof fn commit_is_chosen(ledger: Ledger, before: Member, after: Member) {
 
   history = ledger.history
   if after.commit != before.commit and after.role is :leader(members) {
-    // The entry is of the leader's own term, so each member that has matched it has accepted it.
     position = committed_position(after)
+
+    // The entry is of the leader's own term, so each member that has matched it has accepted it.
     prove history.has(after.term, position)
     count_grows(
       history.size,
