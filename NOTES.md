@@ -12,8 +12,11 @@
 2. A request that carries an old range generation is refused.
 3. A frozen range changes nothing, and resumes only after its merge is known to have aborted.
 4. No split, merge, crash or retry loses a write, repeats it, or lets a read see an old value.
-5. The replicas of a range apply the same entries in the same order.
-6. While a majority of the servers are up and in touch, every key gets served, every merge ends,
+5. The replicas of a range apply the same entries in the same order, and a committed entry is never
+   replaced.
+6. A server's or a client's map never goes back to an older generation, and a live range is never
+   taken for one that was merged away.
+7. While a majority of the servers are up and in touch, every key gets served, every merge ends,
    and their lagging replicas catch up or are dropped.
 
 ## Other rules that a user would notice

@@ -45,10 +45,12 @@ clients on 1,400 ranges take about 4 GB.
 | In src/ | What's there |
 |-|-|
 | descriptor, range, planner | What each log entry does, and what a leader proposes |
-| raft, raft_log | Elections and replication |
+| raft, raft_log, raft_rules | Elections and replication, and the rules proved of each member |
 | node, replica, directory, client | The rules that each server and client follows |
 | network, cluster, workload, simulation, audit | The simulation, and its checks |
+| group | The proof that a group agrees on one log |
 | committed | The proof that splits and merges are safe together |
+| proofs/ | Their lemmas. For the argument about Raft, begin with raft_history |
 
 ## What's proved
 Of the code that applies a range's log entries:
@@ -57,23 +59,57 @@ Of the code that applies a range's log entries:
 - A read gives the range's row, and a write changes just that row. A range never applies a write
   that it remembers applying, and splits and merges keep every row and that memory.
 
-Of a model of the whole table, which runs that same code and the leaders' planner. It **supposes that
-each group agrees on one log**, and that a leader's view of its neighbors is some state that they've
-committed, however old:
+Of a model of one group of any size, whose members run the real Raft code. They campaign, propose,
+crash, compact their logs and join late in any order, and any message may be lost, late or repeated:
+- A term never has two leaders.
+- No two members ever commit different entries at the same index.
+- A committed entry is never replaced. The member that committed it, a majority, and the leader of
+  every later term all have it, or a snapshot that stands for it.
+- A log holds only commands that were proposed, and only the first snapshot or one that a member
+  made.
+
+Of a model of the whole table, which runs the real range, planner and map code. It takes each group
+as having one log, and **supposes that a leader's view of its neighbors, and all that a map is
+shown, is some state that has been committed**, however old:
 - Every key belongs to exactly one committed range, in whatever order the entries commit.
 - A release is only proposed once the left range has aborted that merge, and a merge that has
   committed is never aborted.
 - A merge takes the right range exactly as it is at that moment.
+- A map never takes a live range for one that was merged away. It does know that a range is gone
+  once it's shown a later owner of its first key, and never forgets that.
 
-Of Raft, only this: no message lowers a member's term or commit index, or changes its vote in a term.
+Of the code of each server and client:
+- A member votes once in a term, and only for a log that's as up to date as its own. A candidate
+  leads just when it has a majority's votes. A leader only commits up to an entry of its own term
+  that a majority has reported.
+- A server's restart keeps its map, and every replica's term, vote and log. Each replica starts
+  again from its snapshot, as a follower.
+- A replica catches up by applying each committed command once and in order, and a snapshot that it
+  makes holds its state at that index.
+- A map holds the newest descriptor that it's been shown for each key. No server's or client's ever
+  goes back to an older generation, and a request carries the one in its client's map.
+- Learning a descriptor drops only the replicas that the map shows to be gone. A snapshot never
+  makes a replica of such a range, or one in place of a replica that's there.
 
-## What's only checked or tested
-Those two suppositions are only tested. So is the code around the proved functions, which hands them
-entries, proposes what the planner chose and sends the answers. So are restarts, snapshots, making
-and dropping replicas, the clients' maps, the report, that a split or a merge begins when it's due,
-and that operations and merges finish once a majority is back.
+Of the simulation, that a run only succeeds once the cluster has said that it's settled.
 
-In every run, an audit checks each applied entry and each accepted reply against a plain table. It
-looks for gaps and overlaps, old generations, early resumes, replicas that disagree, old reads, and
-lost or repeated writes. The tests run it on generated clusters of 1 to 6 servers under random
-faults, and show it faulty histories that it has to catch.
+## Where the proofs stop
+**No proof joins the two models to each other, or to a running server.** The code in node.stet that
+does so is only tested: that it hands each message to the right group, starts a new range's replicas
+from the same state, makes and drops replicas in no other way, shows its map and its planner only
+committed states, proposes what the planner chose, and sends the right answers. The group's model
+takes a snapshot's contents as given, and supposes that disks survive and messages aren't forged.
+
+The claims are about calls that return, so that nothing panics is only tested. So is all progress:
+that a leader is elected, that a split or a merge begins when it's due, that lagging servers catch
+up, and that operations and merges finish once a majority is back. So are the options, the simulated
+faults and the report.
+
+## What's checked in every run
+An audit checks each applied entry and each accepted reply against a plain table, and at the end
+every server's rows. It looks for gaps and overlaps, old generations, early resumes, replicas that
+disagree, old reads, and lost or repeated writes.
+
+The tests run it on generated clusters of 1 to 6 servers under random faults, and show it faulty
+histories that it has to catch. They also plant a forged reply, wrong rows and a different log in a
+running cluster, each of which has to end the run.
