@@ -67,6 +67,17 @@ test "a minority commits nothing" {
   cluster.settle()
 }
 
+test "a client gets past a leader that's cut off with one of its followers" {
+  var cluster = tiny_cluster(5, 0, 1)
+  cluster.do_all([1], :put(1))
+  member = cluster.nodes[0].replicas[cluster.whole().id()].member
+  leader = member.leader() else panic("the group has just committed a write")
+  cluster.partition([leader, (leader + each(1..5)) % 5])
+  cluster.start(0, Operation { key: 1, action: :get })
+  for _ in 0..1000 { cluster.tick() }
+  expect cluster.is_idle()
+}
+
 test "the rules hold through any faults, and then any majority can finish the work" (seed: u32) {
   set_time_limit(120s)
   var rng = random.stream(seed, 1)
