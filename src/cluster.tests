@@ -104,6 +104,25 @@ test "the rules hold through any faults, and then any majority can finish the wo
   cluster.settle()
 }
 
+test "every client is served, whichever minority is cut off" (seed: u32) {
+  set_time_limit(120s)
+  var rng = random.stream(seed, 1)
+  server_count = rng.between(3, 7)
+
+  // A lost packet can shake a client out of a loop, so no loss is the harder case.
+  var cluster = tiny_cluster(server_count, each(0, 20), seed)
+  servers = List.filled_by(server_count, server => ServerId(server))
+  for _ in 0..10 {
+    for _ in 0..rng.between(1, 200) { cluster.keep_busy(edit rng) }
+    cluster.partition(rng.sample(servers, rng.between(1, (server_count - 1) / 2)))
+    deadline = cluster.now + 5000
+    while not cluster.is_idle() {
+      expect cluster.now < deadline
+      cluster.tick()
+    }
+  }
+}
+
 // Three servers that have all applied one write, of this value.
 fn with_one_row(value: Int) -> Cluster {
   var cluster = tiny_cluster(3, 0, 1)
