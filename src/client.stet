@@ -15,7 +15,7 @@ pub type Client {
   leaders: Map<RangeId, ServerId> = Map(),
   sequence: Sequence = 0,
   pending: Operation? = none,
-  last_server: ServerId = 0,
+  turn: ServerId = 0,  // The server that was last tried for want of a known leader.
   ticks_until_send: Size = 0,
 }
   // No reply, however late, takes the map back to an older generation.
@@ -54,10 +54,10 @@ pub fn Client.tick(edit self) -> (ServerId, Request)? {
   owner = @map.owner(operation.key)
 
   // A leader is only tried once for each reply that names it, in case it has crashed.
-  @last_server = @leaders.swap_remove(owner.id()) else (@last_server + 1) % @server_count
+  server = @leaders.swap_remove(owner.id()) else @next_in_turn()
   @ticks_until_send = reply_timeout_ticks
   (
-    @last_server,
+    server,
     Request {
       client: @id,
       sequence: @sequence,
@@ -66,6 +66,12 @@ pub fn Client.tick(edit self) -> (ServerId, Request)? {
       operation,
     },
   )
+}
+
+// No reply moves the turn, so servers that name a deposed leader can't keep a client from the rest.
+fn Client.next_in_turn(edit self) -> ServerId {
+  @turn = (@turn + 1) % @server_count
+  @turn
 }
 
 // Returns true if this reply finishes the operation.

@@ -51,7 +51,8 @@ test "any scenario ends with every rule kept, its rows on every server, and each
 }
 
 test "a stormy run reaches the hard cases" {
-  Outcome { cluster, violation } = run(stormy)
+  goal = Goal { ..stormy.goal, rounds: 12 }
+  Outcome { cluster, violation } = run(Scenario { ..stormy, goal, crashes: 80, partitions: 40 })
   expect violation is none
   expect cluster.history.any(((_, event)) => event is :change(:merged(_, _)))
   expect cluster.history.any(((_, event)) => event is :change(:resumed(_)))
