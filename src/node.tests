@@ -168,3 +168,21 @@ test "a crash restarts every replica" {
     expect replica.member.leader() is none and replica.applied == replica.member.log.base()
   }
 }
+
+test "a request that's retried while it waits in the log isn't logged again" {
+  var trio = Trio()
+  trio.cut_off = [1, 2]
+  before = trio.nodes[0].replicas[whole.id()].member.log.last().index
+  for _ in 0..10 {
+    trio.nodes[0].receive(:request(put_request(whole, 10)), edit trio.outbox)
+  }
+
+  expect trio.nodes[0].replicas[whole.id()].member.log.last().index == before + 1
+
+  // Once it's been applied, a retry means that the reply was lost, and gets another.
+  trio.cut_off = []
+  trio.run(20)
+  trio.nodes[0].receive(:request(put_request(whole, 10)), edit trio.outbox)
+  trio.run(20)
+  expect trio.outbox.replies.filter_map(reply => reply.answer) == [:written, :already_written]
+}
