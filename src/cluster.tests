@@ -123,6 +123,32 @@ test "every client is served, whichever minority is cut off" (seed: u32) {
   }
 }
 
+fn Cluster.entry_count(self) -> Int {
+  @nodes.sum(node => node.replicas.map((_, replica) => replica.member.log.entries.size).sum())
+}
+
+test "the logs stop growing, however long there's no majority" (seed: u32) {
+  set_time_limit(120s)
+  var rng = random.stream(seed, 1)
+  half = rng.between(1, 3)
+  var cluster = tiny_cluster(2 * half, rng.below(30), seed)
+  for _ in 0..rng.below(1000) { cluster.keep_busy(edit rng) }
+
+  cluster.network.loss = 0
+  lost = rng.sample(List.filled_by(2 * half, server => ServerId(server)), half)
+  if each(true, false) {
+    cluster.partition(lost)
+  } else {
+    for server in lost { cluster.crash(server) }
+  }
+
+  // By then, the late packets have come, and every client has tried every server.
+  for _ in 0..1000 { cluster.keep_busy(edit rng) }
+  before = cluster.entry_count()
+  for _ in 0..500 { cluster.keep_busy(edit rng) }
+  expect cluster.entry_count() == before
+}
+
 // Three servers that have all applied one write, of this value.
 fn with_one_row(value: Int) -> Cluster {
   var cluster = tiny_cluster(3, 0, 1)
