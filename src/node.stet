@@ -107,7 +107,7 @@ pub fn Node.tick(edit self, edit rng: Rng, edit outbox: Outbox) {
 // Reads go through the log too, so a deposed or lagging leader can't answer from an old state.
 fn Node.take_request(edit self, request: Request, edit outbox: Outbox) {
   if edit @replicas.get(request.range) is some(replica) and replica.member.is_leader() {
-    replica.member.propose(:request(request))
+    replica.propose_request(request)
     @catch_up(request.range, edit outbox)
   } else {
     outbox.replies.push(@reply(request, none))

@@ -3,7 +3,7 @@
 import ./descriptor { Descriptor, RangeId }
 import ./raft { Member, ServerId, has_same_disk }
 import ./raft_log { Index, Position, RaftLog, Snapshot }
-import ./range { Command, Effect, Range, Status }
+import ./range { ClientId, Command, Effect, Range, Request, Status }
 
 // How long a merge waits for the right range to freeze.
 const merge_timeout_ticks = 60
@@ -25,6 +25,8 @@ pub type Replica {
   // Ranges that were split from this one, and that a majority may not have heard of yet.
   pub young_children: List<RangeId> = [],
   merging_ticks: Size = 0,
+  // Where each client's request was last proposed. It's only a hint, as the entry may be replaced.
+  proposed_at: Map<ClientId, Index> = Map(),
 }
 
 // What a new group's log begins with.
@@ -47,6 +49,7 @@ pub fn Replica.restart(edit self) {
   @load_snapshot()
   @young_children.clear()
   @merging_ticks = 0
+  @proposed_at.clear()
 }
 
 // The disk is as it was, and the replica starts again from its snapshot, as a follower.
@@ -57,6 +60,20 @@ pub spec fn has_restarted(before: Replica, after: Replica) -> Bool {
     and after.member.commit == snapshot.last.index
     and after.applied == snapshot.last.index
     and identical(after.range, snapshot.state.value)
+}
+
+// A request that's waiting in the log will be answered when it commits. To log its retries too
+// would make the log, and each heartbeat, grow for as long as there's no majority.
+pub fn Replica.propose_request(edit self, request: Request) {
+  if @is_waiting(request) { return }
+  @member.propose(:request(request))
+  @proposed_at[request.client] = @member.log.last().index
+}
+
+fn Replica.is_waiting(self, request: Request) -> Bool {
+  @proposed_at.get(request.client) is some(index)
+    and @member.commit < index <= @member.log.last().index
+    and @member.log.entry(index).command == :request(request)
 }
 
 // Applies all that's committed.

@@ -51,3 +51,30 @@ test "a crash leaves just what a new replica would make of the same disk" {
   replica.restart()
   expect replica == Replica { ..Replica(0, 1, replica.member.log.snapshot), member: replica.member }
 }
+
+// Wins an election in a group of three.
+fn Replica.win(edit self) {
+  @member.campaign()
+  _ = @member.receive(raft.Message { from: 1, to: 0, term: @member.term, body: :vote })
+}
+
+test "a request whose entry another leader has dropped is proposed again" {
+  var replica = Replica(0, 3, first_snapshot(Range(whole_table(100))))
+  replica.win()
+  for key in [10, 20, 30] { replica.propose_request(put_request(whole_table(100), key)) }
+
+  entries: List<raft_log.Entry<Command>> = [raft_log.Entry { term: 2, command: none }]
+  start = Position { term: 0, index: 0 }
+  _ = replica.member.receive(raft.Message {
+    from: 1,
+    to: 0,
+    term: 2,
+    body: :append(start, entries, 0),
+  })
+
+  replica.win()
+
+  request = put_request(whole_table(100), each(10, 30))
+  replica.propose_request(request)
+  expect replica.member.log.entries.filter_map(entry => entry.command) == [:request(request)]
+}

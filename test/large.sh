@@ -1,5 +1,6 @@
 #!/bin/sh
-# Runs the built program, $PROGRAM, on a large table, with many servers and with many clients.
+# Runs the built program, $PROGRAM, on a large table, with many servers, with many clients, and
+# through a long outage.
 set -e
 
 # Checks that the run succeeds, and that the ranges that it prints follow on from each other, from 0
@@ -21,3 +22,4 @@ check_run() {
 check_run 4294967295 5000 --rows 50000 --max-rows 200 --clients 64 --crashes 100 --partitions 30
 check_run 200 40 --rows 200 --servers 255
 check_run 10000 100 --rows 2000 --clients 2000
+check_run 10000 40 --servers 2 --clients 100 --partitions 2000
