@@ -217,3 +217,17 @@ test "a server that's down does nothing, and one that's cut off hears from no ot
   expect cluster.nodes[server].replicas[cluster.whole().id()].range.rows.get(1) == 7
   if is_down { expect cluster.nodes[server] == before }
 }
+
+test "a refusal is counted once, though a restarted leader sends it again" {
+  settings = Settings { server_count: 1, key_count: 12, max_rows: 2 }
+  var cluster = Cluster(settings, 1, 0, random.new(1))
+
+  // The third write splits the table, so the fourth is first sent by an old map.
+  cluster.do_all([0, 3, 6, 1], :put(1))
+  expect cluster.counts.old_map_refusals == 1
+
+  cluster.crash(0)
+  cluster.restart(0)
+  for _ in 0..500 { cluster.tick() }
+  expect cluster.has_settled() and cluster.counts.old_map_refusals == 1
+}
