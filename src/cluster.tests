@@ -231,3 +231,22 @@ test "a refusal is counted once, though a restarted leader sends it again" {
   for _ in 0..500 { cluster.tick() }
   expect cluster.has_settled() and cluster.counts.old_map_refusals == 1
 }
+
+test "faults add no operations or refusals to the totals while nothing is asked" (seed: u32) {
+  set_time_limit(120s)
+  var rng = random.stream(seed, 1)
+  settings = Settings { server_count: rng.between(1, 5), key_count: 12, max_rows: 2 }
+  var cluster = Cluster(settings, 4, 0, random.new(seed))
+  for _ in 0..rng.below(1000) { cluster.keep_busy(edit rng) }
+  cluster.settle()
+  for _ in 0..100 { cluster.tick() }
+
+  before = cluster.counts
+  cluster.network.loss = rng.below(30)
+  for _ in 0..1000 {
+    cluster.cause_trouble(edit rng)
+    cluster.tick()
+  }
+
+  expect cluster.counts == Counts { ..before, snapshots: cluster.counts.snapshots }
+}
