@@ -27,6 +27,8 @@
 - A merge aborts if the right range has moved to a later generation, or hasn't frozen in 60 ticks.
 - The left range of a merge goes on serving. Neither range splits or joins another merge meanwhile.
 - A client retries an operation until it's served, so a refusal only delays it.
+- The totals count each refusal that a range's log commits, once. They leave out a request that a
+  server only redirects, because it doesn't lead that range, or the range has been merged away.
 - The numbers r1, r2 and so on are given in the order of birth, and never reused.
 - Each crash and partition lasts 20 to 300 ticks. Crashes may overlap, and take out every server.
 - A partition divides only the servers, and clients reach both sides. One server has no partitions.

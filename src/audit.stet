@@ -48,10 +48,15 @@ pub fn Audit.new(whole: Descriptor) -> Audit {
 
 pub fn Audit.last_index(self, range: RangeId) -> Index { @logs.get(range)?.last else 0 }
 
+// Whether no replica has yet been seen to get this far.
+pub fn Audit.is_new(self, applied: Applied) -> Bool {
+  applied.index > @last_index(applied.descriptor.id())
+}
+
 // Returns the change, if this is the first replica to apply one.
 pub fn Audit.observe(edit self, take applied: Applied) -> Change? {
   range = applied.descriptor.id()
-  if applied.index <= @last_index(range) {
+  if not @is_new(applied) {
     first = @logs[range].entries.get(applied.index) else fail Violation.replicas_differ
     if first != applied { fail Violation.replicas_differ }
     return none

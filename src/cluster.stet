@@ -7,6 +7,7 @@ import ./network { Network, Percent }
 import ./node { Message, Node, Outbox, Reply, Settings }
 import ./raft { ServerId }
 import ./range { ClientId, Operation }
+import ./replica { Applied }
 
 pub type Tick = Size
 
@@ -153,9 +154,7 @@ fn Cluster.is_at_rest(self, node: Node) -> Bool {
 fn Cluster.dispatch(edit self, from: ServerId, take outbox: Outbox) {
   Outbox { messages, replies, applied, snapshots_taken_in } = take outbox
   @counts.snapshots += snapshots_taken_in
-  for entry in take applied {
-    if @audit.observe(entry) is some(change) { @history.push((@now, :change(change))) }
-  }
+  for entry in take applied { @record(entry) }
 
   for (to, message) in take messages {
     if @cut_off.has(from) == @cut_off.has(to) { @network.send(:to_server(to, message), edit @rng) }
@@ -164,9 +163,17 @@ fn Cluster.dispatch(edit self, from: ServerId, take outbox: Outbox) {
   for reply in replies { @network.send(:to_client(reply), edit @rng) }
 }
 
+// Every server applies an entry, and does so again after a crash, but it only counts once.
+fn Cluster.record(edit self, take entry: Applied) {
+  if @audit.is_new(entry) {
+    if entry.effect is :answered(:stale_map) { @counts.old_map_refusals += 1 }
+    if entry.effect is :answered(:frozen) { @counts.frozen_refusals += 1 }
+  }
+
+  if @audit.observe(entry) is some(change) { @history.push((@now, :change(change))) }
+}
+
 fn Cluster.deliver_reply(edit self, reply: Reply) {
-  if reply.answer == :stale_map { @counts.old_map_refusals += 1 }
-  if reply.answer == :frozen { @counts.frozen_refusals += 1 }
   if @clients[reply.client].receive(reply) {
     @audit.check_reply(reply)
     @counts.operations += 1
