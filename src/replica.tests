@@ -1,5 +1,5 @@
 import ./descriptor { whole_table }
-import ./helpers { put_request }
+import ./helpers { born_as, put_request }
 
 // The leader of a group of one, which has applied three writes.
 fn lone_leader() -> Replica {
@@ -77,4 +77,26 @@ test "a request whose entry another leader has dropped is proposed again" {
   request = put_request(whole_table(100), each(10, 30))
   replica.propose_request(request)
   expect replica.member.log.entries.filter_map(entry => entry.command) == [:request(request)]
+}
+
+// Proposes a merge with a range that's beyond the table's keys.
+fn Replica.propose_merge(edit self, left: Descriptor) -> descriptor.Merge {
+  merge = descriptor.Merge { left, right: born_as(100, 200, 1) }
+  @member.propose(:begin_merge(merge))
+  merge
+}
+
+test "a merge isn't overdue because the one before it was" {
+  var replica = lone_leader()
+  first = replica.propose_merge(whole_table(100))
+  _ = replica.catch_up()
+  for _ in 0..100 { replica.time_merge() }
+
+  // A replica that has lagged applies these all at once.
+  replica.member.propose(:abort_merge(first))
+  replica.member.propose(:finish_abort(first))
+  second = replica.propose_merge(first.left.renewed())
+  _ = replica.catch_up()
+  replica.time_merge()
+  expect replica.range.status == :merging(second) and not replica.is_merge_overdue()
 }
