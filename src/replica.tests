@@ -1,3 +1,4 @@
+import random
 import ./descriptor { whole_table }
 import ./helpers { born_as, put_request }
 
@@ -99,4 +100,26 @@ test "a merge isn't overdue because the one before it was" {
   _ = replica.catch_up()
   replica.time_merge()
   expect replica.range.status == :merging(second) and not replica.is_merge_overdue()
+}
+
+test "a merge is overdue just when that merge has been open for over 60 ticks" (seed: u32) {
+  var rng = random.new(seed), replica = lone_leader(), ticks_open = 0
+  for _ in 0..20 {
+    for _ in 0..rng.below(5) {
+      match copy replica.range.status {
+        :merging(merge) => replica.member.propose(:abort_merge(merge))
+        :aborting(merge) => replica.member.propose(:finish_abort(merge))
+        else => _ = replica.propose_merge(replica.range.descriptor)
+      }
+
+      _ = replica.catch_up()
+      ticks_open = 0
+    }
+
+    for _ in 0..rng.below(100) {
+      replica.time_merge()
+      if replica.range.status is :merging(_) { ticks_open += 1 }
+      expect replica.is_merge_overdue() == (ticks_open > 60)
+    }
+  }
 }
