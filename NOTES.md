@@ -25,6 +25,8 @@
 - A split adds 1 to the generation of both halves. A merged range's is 1 more than the higher of the
   two. An aborted merge ends the generation of both ranges, though their keys stay the same.
 - A merge aborts if the right range has moved to a later generation, or hasn't frozen in 60 ticks.
+  The left range's leader judges both by its own server's replicas, and its clock starts again after
+  a crash or a catch-up by snapshot.
 - The left range of a merge goes on serving. Neither range splits or joins another merge meanwhile.
 - A client retries an operation until it's served, so a refusal only delays it.
 - The totals count each refusal that a range's log commits, once. They leave out a request that a

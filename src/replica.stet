@@ -48,7 +48,6 @@ pub fn Replica.restart(edit self) {
   @member.restart()
   @load_snapshot()
   @young_children.clear()
-  @merging_ticks = 0
   @proposed_at.clear()
 }
 
@@ -97,6 +96,7 @@ pub fn Replica.catch_up(edit self) -> List<Applied> {
     command = @member.log.entry(@applied).command else continue
     effect = @range.apply(command)
     if effect is :split_off(child) { @young_children.push(child.descriptor.id()) }
+    if effect is :advanced { @merging_ticks = 0 }
     done.push(Applied {
       index: @applied,
       command,
@@ -172,4 +172,5 @@ pub fn Replica.may_plan(self) -> Bool {
 fn Replica.load_snapshot(edit self) {
   @range = @member.log.snapshot.state.value
   @applied = @member.log.base()
+  @merging_ticks = 0
 }
