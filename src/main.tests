@@ -68,6 +68,28 @@ test "options that make no sense are refused" with scenarios {
   })
 }
 
+test "a number that's out of range is refused with the range that's accepted" with scenarios {
+  (option, least, most) = each(
+    ("--servers", 1, 255),
+    ("--clients", 1, 65_535),
+    ("--keys", 1, 4_294_967_295),
+    ("--rows", 0, 4_294_967_295),
+    ("--keep", 0, 4_294_967_295),
+    ("--rounds", 1, 65_535),
+    ("--max-rows", 1, 4_294_967_295),
+    ("--crashes", 0, 65_535),
+    ("--partitions", 0, 65_535),
+    ("--loss", 0, 50),
+  )
+  number = each(least - 1, most + 1)
+  with_tool(() => {
+    expect run_command("{option} {number}") == CommandResult {
+      exit_code: 2,
+      stderr: "ranges: {option} must be from {least} to {most} (see --help)\n",
+    }
+  })
+}
+
 fn finish_badly() -> u8 {
   scenario = Options { keep: none, history: false, rows: 0, crashes: 0, partitions: 0 }.scenario()
   finish(Outcome { cluster: simulation.run(scenario).cluster, violation: :stale_served }, false)
