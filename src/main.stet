@@ -6,9 +6,9 @@ import ./report
 import ./simulation { Outcome, Scenario }
 import ./workload { Goal }
 
-type Servers = u8 where it >= 1
-type Count = u16 where it >= 1
-type Amount = u32 where it >= 1
+type Servers = Int where 1 <= it <= 255
+type Count = Int where 1 <= it <= 65_535
+type Amount = Int where 1 <= it <= 4_294_967_295
 
 // With more loss than this, elections fail so often that a run may never end.
 type Loss = Int where 0 <= it <= 50

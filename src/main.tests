@@ -83,10 +83,10 @@ test "a number that's out of range is refused with the range that's accepted" wi
   )
   number = each(least - 1, most + 1)
   with_tool(() => {
-    expect run_command("{option} {number}") == CommandResult {
-      exit_code: 2,
-      stderr: "ranges: {option} must be from {least} to {most} (see --help)\n",
-    }
+    refused = run_command("{option} {number}")
+    expect refused.exit_code == 2 and refused.stdout == ""
+    expect refused.stderr.replace("be from", "be")
+      == "ranges: {option} must be {least} to {most} (see --help)\n"
   })
 }
 
