@@ -8,6 +8,8 @@
 //
 //   left:  begin_merge ── abort_merge ─────────── finish_abort
 //   right:           (freeze)            release
+part range_rules
+
 import ./descriptor { Descriptor, Generation, Key, Merge, RangeId }
 
 pub type Value = Int
@@ -82,7 +84,7 @@ pub type Range {
 pub fn Range.new(descriptor: Descriptor) -> Range { Range { descriptor } }
 
 // Whether this write, or a later one of the same client, has been applied.
-pub fn Range.has_applied(self, client: ClientId, sequence: Sequence) -> Bool {
+fn Range.has_applied(self, client: ClientId, sequence: Sequence) -> Bool {
   @last_writes.get(client) is some(last) and sequence <= last
 }
 
@@ -109,8 +111,12 @@ pub fn Range.apply(edit self, command: Command) -> Effect {
   }
 
   // Only a request, a split or a merge's commit touches the rows or the record of writes.
-  claim command is :request(_) | :split(_, _) | :commit_merge(_)
-    or (identical(@rows, old @rows) and identical(@last_writes, old @last_writes))
+  claim match command {
+    :request(request) => result is :answered(answer) and has_served(old self, request, answer, self)
+    :split(expected, at) => has_split(old self, expected, at, result, self)
+    :commit_merge(right) => has_absorbed(old self, right, result, self)
+    else => identical(@rows, old @rows) and identical(@last_writes, old @last_writes)
+  }
 
   match command {
     :request(request) => return :answered(@serve(request))
@@ -180,43 +186,7 @@ fn Range.renew(edit self) {
 }
 
 fn Range.serve(edit self, request: Request) -> Answer {
-  spec asked = request.operation
-
-  // A request is refused just when it's for another generation, range or key.
-  claim (result is :stale_map)
-    == (request.generation != @descriptor.generation
-      or request.range != @descriptor.id()
-      or not @descriptor.has(asked.key))
-
-  claim (result is :frozen) == (@status is :frozen(_) and result is not :stale_map)
-
-  // Only a write changes anything, and only its own row.
-  claim if result is not :written { identical(self, old self) }
-  claim @descriptor == old @descriptor and @status == old @status
-  claim every other: Key {
-    other == asked.key or @rows.get(other) == (old @rows).get(other)
-  }
-
-  claim match result {
-    :found(value) => asked.action is :get and value == @rows.get(asked.key)
-    :written => match asked.action {
-      :get => false
-      :put(value) => @rows.get(asked.key) == value
-      :delete => not @rows.has(asked.key)
-    }
-    :already_written => asked.action is not :get and @has_applied(request.client, request.sequence)
-    else => true
-  }
-
-  // No write is applied twice.
-  claim if result is :written {
-    not (old self).has_applied(request.client, request.sequence)
-      and @has_applied(request.client, request.sequence)
-  }
-
-  claim every client: ClientId, sequence: Sequence {
-    if (old self).has_applied(client, sequence) { @has_applied(client, sequence) }
-  }
+  claim has_served(old self, request, result, self)
 
   key = request.operation.key
   is_current = request.range == @descriptor.id() and request.generation == @descriptor.generation
@@ -235,19 +205,7 @@ fn Range.serve(edit self, request: Request) -> Answer {
 }
 
 fn Range.split(edit self, expected: Descriptor, at: Key) -> Effect {
-  spec before = old self
-  claim (result is :split_off(_))
-    == (before.is_active_as(expected) and expected.start < at < expected.end)
-
-  // Each row goes to the half that owns its key, and both halves remember every client's writes.
-  claim if result is :split_off(right) {
-    (@descriptor, right.descriptor) == expected.halves(at)
-      and @last_writes == before.last_writes
-      and right.last_writes == before.last_writes
-      and every key: Key {
-        before.rows.get(key) == if key < at { @rows.get(key) } else { right.rows.get(key) }
-      }
-  }
+  claim has_split(old self, expected, at, result, self)
 
   if not @is_active_as(expected) or not (expected.start < at < expected.end) { return :ignored }
 
@@ -260,29 +218,7 @@ fn Range.split(edit self, expected: Descriptor, at: Key) -> Effect {
 }
 
 fn Range.absorb(edit self, right: Range) -> Effect {
-  spec before = old self
-
-  // A merge commits just when it's still open, and the right range froze for this very attempt.
-  claim (result is :advanced) == (before.status is :merging(open) and right.status == :frozen(open))
-
-  // The merged range has the rows of both, and remembers the writes of both.
-  claim if result is :advanced {
-    @descriptor.start == before.descriptor.start and @descriptor.end == right.descriptor.end
-  }
-
-  claim if result is :advanced {
-    every key: Key {
-      @rows.get(key)
-        == if key < right.descriptor.start { before.rows.get(key) } else { right.rows.get(key) }
-    }
-  }
-
-  claim if result is :advanced {
-    every client: ClientId, sequence: Sequence {
-      @has_applied(client, sequence)
-        == (before.has_applied(client, sequence) or right.has_applied(client, sequence))
-    }
-  }
+  claim has_absorbed(old self, right, result, self)
 
   :merging(merge) = @status else return :ignored
   if right.status != :frozen(merge) { return :ignored }
