@@ -33,6 +33,7 @@ pub fn Client.is_idle(self) -> Bool { @pending is none }
 
 pub fn Client.start(edit self, operation: Operation) {
   require @is_idle()
+  claim @sequence == old @sequence + 1 and @pending == operation
 
   @sequence += 1
   @pending = operation
@@ -45,6 +46,12 @@ pub fn Client.tick(edit self) -> (ServerId, Request)? {
   claim if result is some((_, request)) {
     newest = @map.newest(request.operation.key)
     request.range == newest.id() and request.generation == newest.generation
+  }
+
+  // A retry is the same operation under the same number, which is how a range knows it for one.
+  claim @id == old @id and @sequence == old @sequence and @pending == old @pending
+  claim if result is some((_, request)) {
+    request.client == @id and request.sequence == @sequence and @pending == request.operation
   }
 
   operation = try @pending
@@ -80,6 +87,16 @@ pub fn Client.receive(edit self, reply: Reply) -> Bool {
   claim every key in reply.owner.start..reply.owner.end {
     @map.newest(key).generation >= reply.owner.generation
   }
+
+  // An operation is finished just by an answer that served it, and never by a refusal or an answer
+  // to an earlier one.
+  claim result
+    == (old @pending is not none
+      and reply.sequence == @sequence
+      and reply.answer is some(:found(_) | :written | :already_written))
+
+  claim @id == old @id and @sequence == old @sequence
+  claim if result { @pending is none } else { @pending == old @pending }
 
   @map.learn(reply.owner)
   if @is_idle() or reply.sequence != @sequence { return false }

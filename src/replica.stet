@@ -1,8 +1,8 @@
 // One server's copy of one range: its member of the range's group, and the state that the log has
 // led to so far.
 import ./descriptor { Descriptor, RangeId }
-import ./raft { Member, ServerId, has_same_disk }
-import ./raft_log { Index, Position, RaftLog, Snapshot }
+import ./raft { Member, ServerId, has_appended, has_same_disk, has_same_vote }
+import ./raft_log { Index, Position, RaftLog, Snapshot, is_rebased }
 import ./range { ClientId, Command, Effect, Range, Request, Status }
 
 // How long a merge waits for the right range to freeze.
@@ -64,6 +64,13 @@ pub spec fn has_restarted(before: Replica, after: Replica) -> Bool {
 // A request that's waiting in the log will be answered when it commits. To log its retries too
 // would make the log, and each heartbeat, grow for as long as there's no majority.
 pub fn Replica.propose_request(edit self, request: Request) {
+  // A request is only passed over if an entry that has yet to commit holds that very request.
+  spec log = (old @member).log
+  claim has_appended(old @member, Command.request(request), @member)
+    or (identical(self, old self) and any index in @member.commit + 1..=log.end() {
+      log.keeps(index) and log.entry_at(index).command == :request(request)
+    })
+
   if @is_waiting(request) { return }
   @member.propose(:request(request))
   @proposed_at[request.client] = @member.log.last().index
@@ -150,6 +157,13 @@ pub fn Replica.compact_if_long(edit self, min_entries: Size) {
   claim identical(self, old self)
     or (@member.log.snapshot.last.index == @applied
       and identical(@member.log.snapshot.state.value, @range))
+
+  // Nothing else is forgotten: not the vote, and not the entries that have yet to commit.
+  claim has_same_vote(old @member, @member) and @member.commit == (old @member).commit
+  claim identical(@range, old @range) and @applied == old @applied
+  claim identical(@member.log, (old @member).log)
+    or (is_rebased((old @member).log, @member.log.snapshot, @member.log)
+      and @member.log.end() == (old @member).log.end())
 
   is_long = @applied - @member.log.base() > max(min_entries, @range.rows.size)
   if is_long and @young_children.is_empty() { @member.compact(@range) }
