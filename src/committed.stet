@@ -128,6 +128,28 @@ pub fn CommittedTable.commit(edit self, start: Key, command: Command) -> Effect 
   // A merge takes the right range exactly as it is now, however old the copy that it carries.
   claim if command is :commit_merge(right) and result is :advanced { is_live(old @live, right) }
 
+  // Every merge that commits is on record for good, or the claims about `merged` would say nothing.
+  claim (old @merged).is_prefix_of(@merged)
+  claim if command is :commit_merge(right) and result is :advanced {
+    right.status is :frozen(merge) and @merged.has(merge)
+  }
+
+  // A frozen range stays just as it is, unless its merge has aborted.
+  spec before = (old @live)[start]
+  claim if before.status is :frozen(merge) {
+    is_live(@live, before) or any state in old @past { state.status == :aborting(merge) }
+  }
+
+  // A request is refused once any range at all has had its key in a later generation.
+  claim if command is :request(request) {
+    every state in old @past {
+      seen = state.descriptor
+      if seen.start <= request.operation.key < seen.end and seen.generation > request.generation {
+        result is :answered(:stale_map)
+      }
+    }
+  }
+
   var range = @live[start]
   effect = range.apply(command)
   @live[start] = range
@@ -149,6 +171,19 @@ pub fn CommittedTable.commit(edit self, start: Key, command: Command) -> Effect 
   proof lineage_goes_on(old self, @live, @past, start)
   proof live_ranges_are_kept(@live, @past, @map, @key_count)
   effect
+}
+
+// Lagging servers may keep a range's group going after it's been merged away. This applies one more
+// entry of such a group to its frozen state.
+pub fn CommittedTable.commit_after_merge(self, edit range: Range, command: Command) -> Effect {
+  proved require range.status is :frozen(merge) and @merged.has(merge)
+  proved require has_grounds(@past, command)
+
+  // It never owns its keys again.
+  claim identical(range, old range)
+  claim if command is :request(_) { result is :answered(:stale_map | :frozen) }
+
+  range.apply(command)
 }
 
 // The map learns of a state of the past, however old.

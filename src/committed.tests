@@ -23,6 +23,10 @@ test "the planner's steps split a table and merge it again" {
   table.follow(own: 5, left: 0, right: 6, max_rows: 4)
   expect table.owner(99) == 0 and table.live[0].rows.keys() == [10, 60]
 
+  var left_behind = copy table.past[6]
+  request = Command.request(put_request(left_behind.descriptor, 70))
+  expect table.commit_after_merge(edit left_behind, request) == :answered(:frozen)
+
   // The map takes the right half for gone once it has seen the merge, whatever it's shown later.
   right_half = table.past[4].descriptor.id()
   for at in 0..=6 { table.show(at) }
