@@ -1,7 +1,7 @@
 // Each test but the first shows the audit something that a faulty server might do.
 import ./descriptor { whole_table }
 import ./helpers { born_as, put_request, with_rows }
-import ./range { Command, Effect, Operation }
+import ./range { Action, Command, Effect, Operation }
 
 const whole = whole_table(100)
 const merge = Merge { left: whole.halves(50).0, right: whole.halves(50).1 }
@@ -126,4 +126,34 @@ test "a row that a server keeps under an old descriptor is caught" {
   audit.see_put(merge.left, 10, merge.left)
   expect audit.check_rows([with_rows(merge.left, [10]), Range(merge.right)]) succeeds
   expect audit.check_rows([with_rows(whole, [10])]) fails :wrong_rows
+}
+
+test "a read has to be answered with a row, and a write has to be applied" {
+  var audit = Audit(whole)
+  action = each(Action.get, :put(1), :delete)
+  answer = each(Answer.found(none), :written, :already_written)
+  request = Request { ..put_request(whole, 10), operation: Operation { key: 10, action } }
+  right_answer: Answer = if action is :get { :found(none) } else { :written }
+  if answer == right_answer {
+    expect audit.see(:request(request), :answered(answer), whole) succeeds
+  } else {
+    expect audit.see(:request(request), :answered(answer), whole) fails _
+  }
+}
+
+test "a split or a merge that doesn't move its keys to a later generation is caught" {
+  var fresh = Audit(whole)
+  (left, right) = each(
+    (Descriptor { ..merge.left, generation: 1 }, merge.right),
+    (merge.left, born_as(50, 100, 1)),
+  )
+  expect fresh.see(:split(whole, 50), :split_off(Range(right)), left) fails _
+
+  // The right range is a generation ahead here, so the left one's next isn't late enough.
+  var audit = after_split()
+  _ = audit.see_release()
+  later = Merge { ..merge, right: merge.right.renewed() }
+  _ = audit.see(:begin_merge(later), :advanced, later.left, :merging(later))
+  _ = audit.see(:freeze(later), :advanced, later.right, :frozen(later))
+  expect audit.see_commit() fails _
 }
