@@ -9,10 +9,12 @@ import ./replica { Applied }
 pub table Violation | message: LogLine {
   gap_or_overlap    | "a key didn't belong to exactly one committed range"
   stale_served      | "a request with an old generation was served"
+  generation_reused | "a range changed without moving its keys to a later generation"
   frozen_served     | "a frozen range served a request"
   resumed_early     | "a frozen range resumed though its merge hadn't aborted"
   merged_unfrozen   | "a merge committed though its right range wasn't frozen for it"
   wrong_rows        | "a read or a replica didn't have the rows last written"
+  wrong_answer      | "an operation was answered without being carried out"
   repeated_write    | "a write was applied twice"
   false_reply       | "a client was told something that no log had committed"
   replicas_differ   | "two replicas applied different entries"
@@ -106,6 +108,7 @@ fn Audit.check_answer(edit self, range: RangeId, request: Request, answer: Answe
   if owner.descriptor.id() != range { fail Violation.gap_or_overlap }
   if owner.descriptor.generation != request.generation { fail Violation.stale_served }
   if owner.status is :frozen(_) { fail Violation.frozen_served }
+  if (answer is :found(_)) != (request.operation.action is :get) { fail Violation.wrong_answer }
 
   if answer is :found(value) {
     if value != @rows.get(key) { fail Violation.wrong_rows }
@@ -118,6 +121,8 @@ fn Audit.check_answer(edit self, range: RangeId, request: Request, answer: Answe
     } else {
       _ = @rows.swap_remove(key)
     }
+  } else if not @writes.has((request.client, request.sequence)) {
+    fail Violation.wrong_answer
   }
 }
 
@@ -133,7 +138,9 @@ fn Audit.follow_shape(edit self, applied: Applied) -> Change? {
 
   if after == before { return none }
   @owners[at] = after
+  if after.descriptor != before.descriptor { check_succession(before, after.descriptor) }
   if applied.effect is :split_off(child) {
+    check_succession(before, child.descriptor)
     @owners.insert(at + 1, Owner { descriptor: child.descriptor, status: child.status })
   }
 
@@ -142,7 +149,7 @@ fn Audit.follow_shape(edit self, applied: Applied) -> Change? {
     (:frozen(_), _) => fail Violation.resumed_early
     (:merging(merge), :active) => {
       if @owners.get(at + 1)?.status != :frozen(merge) { fail Violation.merged_unfrozen }
-      _ = @owners.remove(at + 1)
+      check_succession(@owners.remove(at + 1), after.descriptor)
       :merged(merge, after.descriptor)
     }
     (_, :aborting(merge)) => {
@@ -156,6 +163,11 @@ fn Audit.follow_shape(edit self, applied: Applied) -> Change? {
 
   @check_coverage()
   change
+}
+
+// Generations only tell an old map from a new one if they go up whenever keys change hands.
+fn check_succession(earlier: Owner, later: Descriptor) {
+  if later.generation <= earlier.descriptor.generation { fail Violation.generation_reused }
 }
 
 fn Audit.check_coverage(self) {

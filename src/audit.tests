@@ -137,7 +137,7 @@ test "a read has to be answered with a row, and a write has to be applied" {
   if answer == right_answer {
     expect audit.see(:request(request), :answered(answer), whole) succeeds
   } else {
-    expect audit.see(:request(request), :answered(answer), whole) fails _
+    expect audit.see(:request(request), :answered(answer), whole) fails :wrong_answer
   }
 }
 
@@ -147,7 +147,7 @@ test "a split or a merge that doesn't move its keys to a later generation is cau
     (Descriptor { ..merge.left, generation: 1 }, merge.right),
     (merge.left, born_as(50, 100, 1)),
   )
-  expect fresh.see(:split(whole, 50), :split_off(Range(right)), left) fails _
+  expect fresh.see(:split(whole, 50), :split_off(Range(right)), left) fails :generation_reused
 
   // The right range is a generation ahead here, so the left one's next isn't late enough.
   var audit = after_split()
@@ -155,5 +155,5 @@ test "a split or a merge that doesn't move its keys to a later generation is cau
   later = Merge { ..merge, right: merge.right.renewed() }
   _ = audit.see(:begin_merge(later), :advanced, later.left, :merging(later))
   _ = audit.see(:freeze(later), :advanced, later.right, :frozen(later))
-  expect audit.see_commit() fails _
+  expect audit.see_commit() fails :generation_reused
 }
