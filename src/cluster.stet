@@ -92,9 +92,11 @@ pub fn Cluster.partition(edit self, cut_off: [ServerId]) {
 }
 
 // Fails as soon as a rule is broken.
-pub fn Cluster.tick(edit self) {
+pub fn Cluster.tick(edit self) { @tick_with(@network.tick()) }
+
+fn Cluster.tick_with(edit self, take arrivals: List<Packet>) {
   @now += 1
-  for packet in take @network.tick() {
+  for packet in take arrivals {
     match take packet {
       :to_server(server, message) => if @is_up[server] {
         var outbox = Outbox {}

@@ -1,6 +1,7 @@
 import random
-import ./descriptor { Key }
-import ./range { Action, Answer }
+import ./descriptor { Key, RangeId }
+import ./raft_log { Index, Term }
+import ./range { Action, Answer, Range }
 
 // So few keys and rows that ranges split and merge all the time, and often at the same keys.
 fn tiny_cluster(server_count: Size, loss: Percent, seed: u32) -> Cluster {
@@ -18,14 +19,17 @@ fn Cluster.settle(edit self) {
 }
 
 // All the clients act at once, on the same keys.
-fn Cluster.keep_busy(edit self, edit rng: Rng) {
+fn Cluster.give_work(edit self, edit rng: Rng) {
   is_growing = @now / 300 % 2 == 0
   for client in 0..@clients.size {
     if not @clients[client].is_idle() { continue }
     action: Action = if rng.chance(0.3) { :get } else if is_growing { :put(@now) } else { :delete }
     @start(client, Operation { key: rng.below(12), action })
   }
+}
 
+fn Cluster.keep_busy(edit self, edit rng: Rng) {
+  @give_work(edit rng)
   @tick()
 }
 
@@ -38,6 +42,25 @@ fn Cluster.cause_trouble(edit self, edit rng: Rng) {
     23 => @partition([])
     else => {}
   }
+}
+
+// Settles with just a majority up, and then with every server.
+fn Cluster.finish_with_any_majority(edit self, edit rng: Rng) {
+  server_count = @nodes.size
+  @partition([])
+  survivors = rng.sample(List.filled_by(server_count, server => server), server_count / 2 + 1)
+  for server in 0..server_count {
+    if survivors.has(server) and not @is_up[server] { @restart(server) }
+    if not survivors.has(server) and @is_up[server] { @crash(server) }
+  }
+
+  @settle()
+
+  for server in 0..server_count {
+    if not @is_up[server] { @restart(server) }
+  }
+
+  @settle()
 }
 
 fn Cluster.do_all(edit self, keys: [Key], action: Action) {
@@ -88,20 +111,7 @@ test "the rules hold through any faults, and then any majority can finish the wo
     cluster.keep_busy(edit rng)
   }
 
-  cluster.partition([])
-  survivors = rng.sample(List.filled_by(server_count, server => server), server_count / 2 + 1)
-  for server in 0..server_count {
-    if survivors.has(server) and not cluster.is_up[server] { cluster.restart(server) }
-    if not survivors.has(server) and cluster.is_up[server] { cluster.crash(server) }
-  }
-
-  cluster.settle()
-
-  for server in 0..server_count {
-    if not cluster.is_up[server] { cluster.restart(server) }
-  }
-
-  cluster.settle()
+  cluster.finish_with_any_majority(edit rng)
 }
 
 test "every client is served, whichever minority is cut off" (seed: u32) {
@@ -249,4 +259,75 @@ test "faults add no operations or refusals to the totals while nothing is asked"
   }
 
   expect cluster.counts == Counts { ..before, snapshots: cluster.counts.snapshots }
+}
+
+// A network that's worse than the simulated one. It makes a server deaf to one group at a time, so
+// that its replicas lag by different amounts, and it can deliver any packet again at any later
+// time.
+type Adversary { deaf: Set<(ServerId, RangeId)> = Set(), kept: List<Packet> = [] }
+
+fn Adversary.arrivals(edit self, edit cluster: Cluster, edit rng: Rng) -> List<Packet> {
+  if rng.chance(0.1) and rng.choice(cluster.audit.owners) is some(owner) {
+    @deaf.add((rng.below(cluster.nodes.size), owner.descriptor.id()))
+  }
+
+  if rng.chance(0.01) { @deaf.retain(_ => rng.chance(0.3)) }
+
+  sent = cluster.network.tick()
+  @kept.extend(sent)
+  var arrivals = sent.filter(packet => {
+    not (packet is :to_server(server, :group(range, _)) and @deaf.has((server, range)))
+  })
+
+  if rng.choice(@kept) is some(packet) { arrivals.push(packet) }
+  arrivals
+}
+
+// What a replica has given its word on.
+data Promise { term: Term, voted_for: ServerId?, commit: Index }
+
+// Checks of running servers what group.stet and committed.stet suppose.
+type Witness {
+  states: Map<(RangeId, Index), Range> = Map(),
+  promises: Map<(ServerId, RangeId), Promise> = Map(),
+  dropped: Set<(ServerId, RangeId)> = Set(),
+}
+
+fn Witness.check(edit self, cluster: Cluster) {
+  for server, node in cluster.nodes {
+    for range, replica in node.replicas {
+      // The state at an index is the same, whether it came by log, snapshot, split or restart.
+      expect replica.range == @states.get_or_insert((range, replica.applied), replica.range)
+
+      expect not @dropped.has((server, range))
+      member = replica.member
+      now = Promise { term: member.term, voted_for: member.voted_for, commit: member.commit }
+      given = @promises.get((server, range)) else now
+      expect now.term >= given.term and member.log.last().index >= given.commit
+      expect now.term > given.term or given.voted_for is none or now.voted_for == given.voted_for
+      @promises[(server, range)] = Promise { ..now, commit: max(now.commit, given.commit) }
+    }
+  }
+
+  for (server, range) in @promises.keys() {
+    if cluster.nodes[server].replicas.has(range) { continue }
+    expect cluster.audit.owners.all(owner => owner.descriptor.id() != range)
+    @dropped.add((server, range))
+    _ = @promises.swap_remove((server, range))
+  }
+}
+
+test "servers keep their word and agree, though each group lags in its own way" (seed: u32) {
+  set_time_limit(120s)
+  var rng = random.stream(seed, 1), adversary = Adversary {}, witness = Witness {}
+  var cluster = tiny_cluster(rng.between(2, 5), rng.below(20), seed)
+  for _ in 0..rng.below(3000) {
+    cluster.cause_trouble(edit rng)
+    cluster.give_work(edit rng)
+    cluster.tick_with(adversary.arrivals(edit cluster, edit rng))
+    witness.check(cluster)
+  }
+
+  cluster.finish_with_any_majority(edit rng)
+  witness.check(cluster)
 }
