@@ -186,3 +186,10 @@ test "a request that's retried while it waits in the log isn't logged again" {
   trio.run(20)
   expect trio.outbox.replies.filter_map(reply => reply.answer) == [:written, :already_written]
 }
+
+test "a lone server answers in the step that it's asked" {
+  var node = Node(0, Settings { server_count: 1, key_count: 100, max_rows: 2 }), outbox = Outbox {}
+  node.replicas[whole.id()].member.campaign()
+  node.receive(:request(put_request(whole, 10)), edit outbox)
+  expect outbox.replies.filter_map(reply => reply.answer) == [:written]
+}

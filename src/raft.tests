@@ -122,3 +122,42 @@ test "a leader that's heard from is never deposed" {
 
   expect group.members.all(member => member.term == 1 and member.leader() == 0)
 }
+
+test "a member waits a whole timeout after it restarts, votes or stands" (seed: u32) {
+  var group = Group(3), rng = random.new(seed)
+  for _ in 0..min_election_ticks { _ = group.members[1].tick(edit rng) }
+  match each("restarts", "votes", "stands") {
+    "restarts" => group.members[1].restart()
+    "votes" => expect group.elect(0, [1])
+    else => group.members[1].campaign()
+  }
+
+  term = group.members[1].term
+  for _ in 0..min_election_ticks { _ = group.members[1].tick(edit rng) }
+  expect group.members[1].term == term
+}
+
+fn Group.ticks_to_send(edit self, id: ServerId) -> Int {
+  var ticks = 1
+  while @members[id].tick(edit @rng).is_empty() { ticks += 1 }
+  ticks
+}
+
+test "a leader sends a new entry or commit at once, and otherwise waits for its heartbeat" {
+  var group = Group(3)
+  expect group.elect(0, [1])
+  group.exchange(0, [1])
+  expect group.ticks_to_send(0) == 1
+  expect group.ticks_to_send(0) == heartbeat_ticks
+  group.members[0].propose(7)
+  expect group.ticks_to_send(0) == 1
+}
+
+// A new range's first candidate gives the other servers time to apply the split.
+test "a member that times out asks for votes at once, and one that's told to stand waits" {
+  var group = Group(3)
+  _ = group.ticks_to_send(0)
+  expect group.members[0].term == 1 and group.members[0].silent_ticks == 0
+  group.members[1].campaign()
+  expect group.ticks_to_send(1) == heartbeat_ticks
+}
