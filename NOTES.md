@@ -6,6 +6,14 @@
 - **What does a crash lose?** Everything but the disk, and a disk is never lost. What a node writes
   is on its disk before the messages of the same step are sent.
 - **What are keys and values?** Whole numbers, since only the order of keys matters here.
+- **How large may a run be?** The spec gives no size, and nothing limits the work that the options
+  ask for. Time grows with ticks × (ranges + clients). Memory grows with ranges × clients, so
+  doubling both from README.md's 4 GB run would need some 16 GB. Idle groups could stop their
+  heartbeats, and each half of a split could remember only the writes to its own keys. Both would
+  make the argument for safety or progress longer.
+- **Should there be a pause between faults?** There's none. One that falls due during an earlier
+  partition, or while every server is down, begins in the tick that it can. So many faults can add
+  up to one long outage, though the history shows each of them end.
 
 ## What must always hold
 1. Every key belongs to exactly one committed range, even if that range is briefly frozen.
@@ -17,7 +25,9 @@
 6. A server's or a client's map never goes back to an older generation, and a live range is never
    taken for one that was merged away.
 7. While a majority of the servers are up and in touch, every key gets served, every merge ends,
-   and their lagging replicas catch up or are dropped.
+   and their lagging replicas catch up or are dropped. That's so even if the rest are cut off and
+   still answer clients.
+8. Without a majority, the logs stop growing, however often clients retry.
 
 ## Other rules that a user would notice
 - A range splits at its middle row. The left half keeps the range's name, as does the left range of

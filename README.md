@@ -10,14 +10,14 @@ crashes, partitions and a lossy network, and then prints the ranges and their an
 ```
 Ranges
   range  keys           generation  rows  split from  absorbed
-  r1     [0, 5634)               4     9  -           r3
-  r2     [5634, 10000)           4     6  r1          r4
+  r1     [0, 5634)               4     8  -           r3
+  r2     [5634, 10000)           4     7  r1          r4
 
 Ancestry
   r1      began as [0, 10000) at tick 0           live
-  ├─r2    split off as [5634, 10000) at tick 246  live
-  │ └─r4  split off as [7054, 10000) at tick 720  merged into r2 at tick 1385
-  └─r3    split off as [3497, 5634) at tick 645   merged into r1 at tick 1438
+  ├─r2    split off as [5634, 10000) at tick 198  live
+  │ └─r4  split off as [7054, 10000) at tick 630  merged into r2 at tick 1409
+  └─r3    split off as [3497, 5634) at tick 488   merged into r1 at tick 1429
 ```
 
 Totals for the run follow. `--history` adds every fault, split, freeze and abort, and `--help` lists
@@ -27,7 +27,8 @@ and frozen ranges resume:
     tmp/main --max-rows 4 --crashes 40 --loss 25 --history
 
 It exits with 0 if every rule held, 1 if one broke (it then prints the history, and names the rule),
-2 for a wrong option, and 3 if the output couldn't be written.
+2 for a wrong option, 3 if the output couldn't be written, and 141 if its reader went away. The last
+two say nothing about the rules.
 
 Every group's heartbeats are simulated, so time grows with ranges × ticks: `--rows 10000` makes some
 700 ranges and takes about 30 seconds. Every range remembers each client's last write, so 20,000
@@ -44,7 +45,7 @@ clients on 1,400 ranges take about 4 GB.
 
 | In src/ | What's there |
 |-|-|
-| descriptor, range, planner | What each log entry does, and what a leader proposes |
+| descriptor, range, range_rules, planner | What each log entry does, and what a leader proposes |
 | raft, raft_log, raft_rules | Elections and replication, and the rules proved of each member |
 | node, replica, directory, client | The rules that each server and client follows |
 | network, cluster, workload, simulation, audit | The simulation, and its checks |
@@ -57,7 +58,8 @@ Of the code that applies a range's log entries:
 - A request that carries an old generation is refused, and changes nothing.
 - A frozen range serves nothing, and only the release from its own merge changes it.
 - A read gives the range's row, and a write changes just that row. A range never applies a write
-  that it remembers applying, and splits and merges keep every row and that memory.
+  that it remembers applying, and a write adds only itself to that memory. Splits and merges keep
+  every row and all of that memory.
 
 Of a model of one group of any size, whose members run the real Raft code. They campaign, propose,
 crash, compact their logs and join late in any order, and any message may be lost, late or repeated:
@@ -72,8 +74,10 @@ Of a model of the whole table, which runs the real range, planner and map code. 
 as having one log, and **supposes that a leader's view of its neighbors, and all that a map is
 shown, is some state that has been committed**, however old:
 - Every key belongs to exactly one committed range, in whatever order the entries commit.
-- A release is only proposed once the left range has aborted that merge, and a merge that has
-  committed is never aborted.
+- A live range refuses a request once any range has had its key in a later generation.
+- A frozen range only resumes once the left range has aborted that merge, and a merge that has
+  committed is never aborted. If lagging servers keep a merged range's group going, it refuses every
+  request and never changes.
 - A merge takes the right range exactly as it is at that moment.
 - A map never takes a live range for one that was merged away. It does know that a range is gone
   once it's shown a later owner of its first key, and never forgets that.
@@ -85,7 +89,10 @@ Of the code of each server and client:
 - A server's restart keeps its map, and every replica's term, vote and log. Each replica starts
   again from its snapshot, as a follower.
 - A replica catches up by applying each committed command once and in order, and a snapshot that it
-  makes holds its state at that index.
+  makes holds its state at that index. Making one keeps its vote and its later entries.
+- A leader logs each request that it's given, unless that very request is waiting in its log.
+- A client's retry is the same operation under the same number, and only an answer that served that
+  number finishes it.
 - A map holds the newest descriptor that it's been shown for each key. No server's or client's ever
   goes back to an older generation, and a request carries the one in its client's map.
 - Learning a descriptor drops only the replicas that the map shows to be gone. A snapshot never
@@ -107,9 +114,13 @@ faults and the report.
 
 ## What's checked in every run
 An audit checks each applied entry and each accepted reply against a plain table, and at the end
-every server's rows. It looks for gaps and overlaps, old generations, early resumes, replicas that
-disagree, old reads, and lost or repeated writes.
+every server's rows. It looks for gaps and overlaps, old or reused generations, early resumes,
+replicas that disagree, old reads, and lost or repeated writes.
 
-The tests run it on generated clusters of 1 to 6 servers under random faults, and show it faulty
+The tests run it on generated clusters of 1 to 7 servers under random faults, and show it faulty
 histories that it has to catch. They also plant a forged reply, wrong rows and a different log in a
 running cluster, each of which has to end the run.
+
+One test silences a group at a time and repeats packets of any age. At every tick, it checks that
+replicas have the same state at the same index, keep their votes and committed entries, and are
+dropped only when their range is gone, and for good.
