@@ -1,19 +1,7 @@
 # Notes
 
 ## Open questions about the spec
-- **May a frozen range be read?** The spec doesn't say. It refuses reads as well as writes, since
-  its merge may already have committed, and the left range may have changed the rows.
-- **What does a crash lose?** Everything but the disk, and a disk is never lost. What a node writes
-  is on its disk before the messages of the same step are sent.
-- **What are keys and values?** Whole numbers, since only the order of keys matters here.
-- **How large may a run be?** The spec gives no size, and nothing limits the work that the options
-  ask for. Time grows with ticks × (ranges + clients). Memory grows with ranges × clients, so
-  doubling both from README.md's 4 GB run would need some 16 GB. Idle groups could stop their
-  heartbeats, and each half of a split could remember only the writes to its own keys. Both would
-  make the argument for safety or progress longer.
-- **Should there be a pause between faults?** There's none. One that falls due during an earlier
-  partition, or while every server is down, begins in the tick that it can. So many faults can add
-  up to one long outage, though the history shows each of them end.
+None.
 
 ## What must always hold
 1. Every key belongs to exactly one committed range, even if that range is briefly frozen.
@@ -26,24 +14,44 @@
    taken for one that was merged away.
 7. While a majority of the servers are up and in touch, every key gets served, every merge ends,
    and their lagging replicas catch up or are dropped. That's so even if the rest are cut off and
-   still answer clients.
+   still answer clients. A script's merge stays open, and its right range frozen, until a line or
+   the end of the script ends it.
 8. Without a majority, the logs stop growing, however often clients retry.
+9. A script that names no leader prints the same whatever the seed and loss, apart from History and
+   `show` of a server outside the majority.
+10. A script's write that's answered `ok` is never lost. One that's answered otherwise never takes
+    effect, however late its packets arrive.
 
 ## Other rules that a user would notice
-- A range splits at its middle row. The left half keeps the range's name, as does the left range of
-  a merge.
+- Keys and values are whole numbers.
+- A crash loses everything but the disk, and a disk is never lost. What a server writes is on its
+  disk before the messages of the same step are sent.
+- A frozen range refuses reads as well as writes, since its merge may already have committed.
+- Nothing limits the work that the options or a script ask for.
+- Without a script, a range splits at its middle row.
+- The left half of a split keeps the range's name, as does the left range of a merge.
 - A split adds 1 to the generation of both halves. A merged range's is 1 more than the higher of the
   two. An aborted merge ends the generation of both ranges, though their keys stay the same.
-- A merge aborts if the right range has moved to a later generation, or hasn't frozen in 60 ticks.
-  The left range's leader judges both by its own server's replicas, and its clock starts again after
-  a crash or a catch-up by snapshot.
+- Without a script, a merge aborts if the right range has moved to a later generation, or hasn't
+  frozen in 60 ticks. The left range's leader judges both by its own server's replicas, and its
+  clock starts again after a crash or a catch-up by snapshot.
 - The left range of a merge goes on serving. Neither range splits or joins another merge meanwhile.
-- A client retries an operation until it's served, so a refusal only delays it.
+- Without a script, a client retries an operation until it's served, so a refusal only delays it.
 - The totals count each refusal that a range's log commits, once. They leave out a request that a
   server only redirects, because it doesn't lead that range, or the range has been merged away.
 - The numbers r1, r2 and so on are given in the order of birth, and never reused.
-- Each crash and partition lasts 20 to 300 ticks. Crashes may overlap, and take out every server.
-- A partition divides only the servers, and clients reach both sides. One server has no partitions.
+- Each random crash and partition lasts 20 to 300 ticks. Crashes may overlap, and take out every
+  server. There's no pause between faults, so many can add up to one long outage.
+- A partition divides only the servers, and clients reach both sides. Packets that are already on
+  their way still arrive. One server has no random partitions.
 - Once the workload and the faults are over, no more packets are lost, and the run goes on until no
   split or merge is due and every server has caught up.
-- 50,000 ticks with no operation served, split, merge or new fault count as a broken rule.
+- 50,000 ticks with no operation served, split, merge or new fault count as a broken rule. So does
+  a script's line that takes that long.
+- A script's numbers are plain digits, with no sign, and may have leading zeros. A generation has no
+  upper limit. Any `r` followed by digits is a name, though no range is called `r0` or `r02`.
+- In a script, `heal` only restarts a server that's down. Until it's in a majority again, `show`
+  gives each of its replicas as of that replica's last snapshot, so they may overlap.
+- While a script has no majority, no ticks pass, so servers don't catch up with each other.
+- A script's History is in ticks. It leaves out a fault that changed nothing, and after each `cut`
+  or `heal` it lists all the servers that are still cut off.
