@@ -146,11 +146,13 @@ fn Cluster.is_at_rest(self, node: Node) -> Bool {
     sizes.push(replica.range.rows.size)
   }
 
+  if node.replicas.size != sizes.size { return false }
+  max_rows = @settings.max_rows else return true
   for i in 1..sizes.size {
-    if sizes[i - 1] + sizes[i] <= @settings.max_rows / 2 { return false }
+    if sizes[i - 1] + sizes[i] <= max_rows / 2 { return false }
   }
 
-  node.replicas.size == sizes.size and sizes.all(size => size <= @settings.max_rows)
+  sizes.all(size => size <= max_rows)
 }
 
 fn Cluster.dispatch(edit self, from: ServerId, take outbox: Outbox) {

@@ -3,7 +3,7 @@
 import random { Rng }
 import ./descriptor { Descriptor, Key, RangeId, whole_table }
 import ./directory { Directory }
-import ./planner { MaxRows, Neighbors }
+import ./planner { MaxRows, Neighbors, Order }
 import ./raft { ServerId }
 import ./raft_log { Snapshot }
 import ./range { Answer, ClientId, Command, Range, Request, Sequence }
@@ -13,7 +13,7 @@ import ./replica { Applied, Replica, first_snapshot, has_restarted }
 pub data Settings {
   server_count: Size,
   key_count: Key,
-  max_rows: MaxRows,
+  max_rows: MaxRows?,          // With none, ranges split and merge only when they're told to.
   min_log_entries: Size = 32,  // A log isn't compacted until it's longer than this.
 } where server_count > 0, key_count > 0
 
@@ -104,6 +104,16 @@ pub fn Node.tick(edit self, edit rng: Rng, edit outbox: Outbox) {
   }
 }
 
+// Proposes what the order calls for, if this server leads the range and is ready to. The proposal
+// may be lost with its leader, so give the order until it's seen to have been carried out.
+pub fn Node.obey(edit self, range: RangeId, order: Order) {
+  replica = @replicas.get(range) else return
+  if not replica.may_plan() { return }
+  right = @neighbors(replica.range.descriptor).right
+  command = planner.ordered_command(order, replica.range, right) else return
+  @replicas[range].member.propose(command)
+}
+
 // Reads go through the log too, so a deposed or lagging leader can't answer from an old state.
 fn Node.take_request(edit self, request: Request, edit outbox: Outbox) {
   if edit @replicas.get(request.range) is some(replica) and replica.member.is_leader() {
@@ -139,13 +149,15 @@ fn Node.take_group_message(
 fn Node.plan(self, range: RangeId) -> Command? {
   replica = @replicas[range]
   if not replica.may_plan() { return none }
-  own = replica.range.descriptor
-  neighbors = Neighbors {
+  neighbors = @neighbors(replica.range.descriptor)
+  planner.next_command(replica.range, neighbors, @settings.max_rows, replica.is_merge_overdue())
+}
+
+fn Node.neighbors(self, own: Descriptor) -> Neighbors {
+  Neighbors {
     left: if own.start > 0 { @local_owner(own.start - 1) } else { none },
     right: if own.end < @settings.key_count { @local_owner(own.end) } else { none },
   }
-
-  planner.next_command(replica.range, neighbors, @settings.max_rows, replica.is_merge_overdue())
 }
 
 fn Node.local_owner(self, key: Key) -> read Range? {

@@ -16,8 +16,8 @@ const whole = whole_table(100)
 const left_half = whole.halves(60).0
 const right_half = whole.halves(60).1
 
-fn Trio.new() -> Trio {
-  settings = Settings { server_count: 3, key_count: 100, max_rows: 2, min_log_entries: 2 }
+fn Trio.new(max_rows: MaxRows? = 2) -> Trio {
+  settings = Settings { server_count: 3, key_count: 100, max_rows, min_log_entries: 2 }
   var trio = Trio { nodes: List.filled_by(3, id => Node(id, settings)), rng: random.new(1) }
   trio.nodes[0].replicas[whole.id()].member.campaign()
   trio.run(20)
@@ -192,4 +192,35 @@ test "a lone server answers in the step that it's asked" {
   node.replicas[whole.id()].member.campaign()
   node.receive(:request(put_request(whole, 10)), edit outbox)
   expect outbox.replies.filter_map(reply => reply.answer) == [:written]
+}
+
+// Tells every server, again and again, though only the leader should act, and only once.
+fn Trio.tell(edit self, order: Order) {
+  for _ in 0..200 {
+    for edit node in @nodes { node.obey(whole.id(), order) }
+    @run(1)
+  }
+}
+
+test "with no limit on rows, ranges split and merge only when told, and a merge stays open" {
+  var trio = Trio(max_rows: none)
+  for key in [10, 60, 70] {
+    expect trio.ask(0, whole, key, :put(key))?.answer == :written
+  }
+
+  expect trio.keys(0) == [[10, 60, 70]]
+
+  trio.tell(:split(60))
+  trio.tell(:begin_merge)
+  trio.run(2000)
+  expect trio.ask(0, right_half, 70, :get)?.answer == :frozen
+
+  commits = each(true, false)
+  trio.tell(if commits { :commit_merge } else { :abort_merge })
+  for server in 0..3 {
+    expect trio.keys(server).size == if commits { 1 } else { 2 }
+    expect trio.nodes[server].replicas.all((_, replica) => {
+      replica.range.status is :active and replica.range.descriptor.generation == 3
+    })
+  }
 }

@@ -10,11 +10,15 @@ pub type MaxRows = Int where it >= 1
 // This server's replicas of the ranges on either side, if it has them.
 pub data Neighbors { left: read Range?, right: read Range? }
 
+// What a range may be told to do. A merge's orders go to its left range.
+pub type Order = split(at: Key) | begin_merge | commit_merge | abort_merge
+
 // `is_overdue` says that the range's own merge has waited too long for the right range to freeze.
+// With no `max_rows`, the range decides nothing for itself, and only follows through on orders.
 pub fn next_command(
   range: Range,
   neighbors: Neighbors,
-  max_rows: MaxRows,
+  max_rows: MaxRows?,
   is_overdue: Bool,
 ) -> Command? {
   // A range is only released once the left range's log has been seen to abort that merge.
@@ -28,10 +32,14 @@ pub fn next_command(
   }
 
   if answer_to_left(range, neighbors.left) is some(command) { return command }
+  if range.status is :aborting(merge) and has_moved_on(neighbors.right, merge.right) {
+    return :finish_abort(merge)
+  }
 
+  limit = try max_rows
   match range.status {
-    :active if range.rows.size > max_rows => :split(range.descriptor, middle_key(range))
-    :active => :begin_merge(try merge_worth_trying(range, try neighbors.right, max_rows))
+    :active if range.rows.size > limit => :split(range.descriptor, middle_key(range))
+    :active => :begin_merge(try merge_worth_trying(range, try neighbors.right, limit))
     :merging(merge) => {
       if neighbors.right is some(right) and right.status == :frozen(merge) {
         return :commit_merge(right)
@@ -43,9 +51,22 @@ pub fn next_command(
         none
       }
     }
-    :aborting(merge) if has_moved_on(neighbors.right, merge.right) => :finish_abort(merge)
     // A frozen range has no timeout, since the merge that it's waiting for may have committed.
     :aborting(_) | :frozen(_) => none
+  }
+}
+
+// The command that carries out an order. It's none once the order has been carried out, and while
+// this server's replica of the right range isn't ready for it.
+pub fn ordered_command(order: Order, range: Range, right: read Range?) -> Command? {
+  match (order, range.status) {
+    (:split(at), :active) if range.descriptor.start < at < range.descriptor.end =>
+      :split(range.descriptor, at)
+    (:begin_merge, :active) => :begin_merge(try possible_merge(range, try right))
+    (:commit_merge, :merging(merge)) if right is some(seen) and seen.status == :frozen(merge) =>
+      :commit_merge(seen)
+    (:abort_merge, :merging(merge)) => :abort_merge(merge)
+    else => none
   }
 }
 
@@ -61,9 +82,13 @@ fn answer_to_left(range: Range, left: read Range?) -> Command? {
 }
 
 fn merge_worth_trying(left: Range, right: Range, max_rows: MaxRows) -> Merge? {
-  are_adjacent = left.descriptor.end == right.descriptor.start
   are_small = left.rows.size + right.rows.size <= max_rows / 2
-  if not (are_adjacent and are_small and right.status is :active) { return none }
+  if are_small { possible_merge(left, right) } else { none }
+}
+
+fn possible_merge(left: Range, right: Range) -> Merge? {
+  are_adjacent = left.descriptor.end == right.descriptor.start
+  if not (are_adjacent and right.status is :active) { return none }
   Merge { left: left.descriptor, right: right.descriptor }
 }
 

@@ -57,3 +57,43 @@ test "a frozen range doesn't take a neighbor of the old shape for an abort" {
   split_again = after(merged, [:split(merged.descriptor, 50)])
   expect right_plans(each(left_after([]), merged, split_again), frozen, is_overdue: true) is none
 }
+
+test "with no limit on rows, a range only follows through on what it was told" {
+  plans = [
+    (left_after([]), right_after([])),
+    (left_after([:begin_merge(merge)]), right_after([])),
+    (left_after([:begin_merge(merge)]), right_after([:freeze(merge)])),
+    (left_after([:begin_merge(merge), :abort_merge(merge)]), right_after([:freeze(merge)])),
+    (left_after([:begin_merge(merge), :abort_merge(merge)]), right_after([:release(merge)])),
+  ].map(
+    ((left, right)) => (
+      next_command(left, Neighbors { left: none, right }, none, true),
+      next_command(right, Neighbors { left, right: none }, none, true),
+    )
+  )
+
+  expect plans == [
+    (none, none),
+    (none, :freeze(merge)),
+    (none, none),
+    (none, :release(merge)),
+    (:finish_abort(merge), none),
+  ]
+}
+
+test "an order gives a command until it has been carried out" {
+  merging = left_after([:begin_merge(merge)])
+  frozen = right_after([:freeze(merge)])
+  (order, left, right, command) = each<(Order, Range, Range, Command)>(
+    (:split(49), left_after([]), right_after([]), :split(merge.left, 49)),
+    (:begin_merge, left_after([]), right_after([]), :begin_merge(merge)),
+    (:commit_merge, merging, frozen, :commit_merge(frozen)),
+    (:abort_merge, merging, frozen, :abort_merge(merge)),
+  )
+  expect ordered_command(order, left, right) == command
+  expect ordered_command(order, after(left, [command]), right) is none
+}
+
+test "an order to commit waits until the right range is seen to be frozen" {
+  expect ordered_command(:commit_merge, left_after([:begin_merge(merge)]), right_after([])) is none
+}
