@@ -16,6 +16,7 @@ pub table Violation | message: LogLine {
   wrong_rows        | "a read or a replica didn't have the rows last written"
   wrong_answer      | "an operation was answered without being carried out"
   repeated_write    | "a write was applied twice"
+  refused_write     | "a write took effect though its sender was told that it was refused"
   false_reply       | "a client was told something that no log had committed"
   replicas_differ   | "two replicas applied different entries"
   stalled           | "the cluster stopped making progress"
@@ -41,6 +42,7 @@ pub type Audit {
   logs: Map<RangeId, SeenLog> = Map(),
   aborted: Set<Merge> = Set(),
   writes: Set<(ClientId, Sequence)> = Set(),
+  given_up: Set<(ClientId, Sequence)> = Set(),
   reads: Set<(ClientId, Sequence, Value?)> = Set(),
 }
 
@@ -87,6 +89,12 @@ pub fn Audit.check_reply(self, reply: Reply) {
   if not is_true { fail Violation.false_reply }
 }
 
+// A sender that takes a refusal as final relies on no copy of its write ever being applied.
+pub fn Audit.check_refusal(edit self, reply: Reply) {
+  if @writes.has((reply.client, reply.sequence)) { fail Violation.refused_write }
+  @given_up.add((reply.client, reply.sequence))
+}
+
 // `ranges` are one server's replicas, which are up to date with all of the committed ranges.
 pub fn Audit.check_rows(self, ranges: [Range]) {
   has_every_row = ranges.sum(range => range.rows.size) == @rows.size
@@ -115,6 +123,7 @@ fn Audit.check_answer(edit self, range: RangeId, request: Request, answer: Answe
     @reads.add((request.client, request.sequence, value))
   } else if answer is :written {
     if @writes.has((request.client, request.sequence)) { fail Violation.repeated_write }
+    if @given_up.has((request.client, request.sequence)) { fail Violation.refused_write }
     @writes.add((request.client, request.sequence))
     if request.operation.action is :put(value) {
       @rows[key] = value

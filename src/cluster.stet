@@ -2,11 +2,12 @@
 import random { Rng }
 import ./audit { Audit, Change }
 import ./client { Client }
-import ./descriptor { Descriptor, whole_table }
+import ./descriptor { Descriptor, RangeId, whole_table }
 import ./network { Network, Percent }
 import ./node { Message, Node, Outbox, Reply, Settings }
+import ./planner { Order }
 import ./raft { ServerId }
-import ./range { ClientId, Operation }
+import ./range { ClientId, Operation, Request }
 import ./replica { Applied }
 
 pub type Tick = Size
@@ -34,6 +35,8 @@ pub type Cluster {
   // These servers only reach each other. Clients reach every server, so they meet deposed leaders.
   pub readonly cut_off: List<ServerId> = [],
   pub readonly clients: List<Client>,
+  // The replies that the last tick brought to a sender that isn't one of those clients.
+  pub readonly inbox: List<Reply> = [],
   pub network: Network<Packet>,
   rng: Rng,
   pub readonly now: Tick = 0,
@@ -70,6 +73,52 @@ pub fn Cluster.start(edit self, client: ClientId, operation: Operation) {
 
 pub fn Cluster.is_idle(self) -> Bool { @clients.all(client => client.is_idle()) }
 
+// Sends a request once, for a sender that isn't one of the clients. Any reply comes to the inbox.
+pub fn Cluster.send(edit self, server: ServerId, request: Request) {
+  require request.client >= @clients.size
+
+  @network.send(:to_server(server, :request(request)), edit @rng)
+}
+
+// Tells the audit of the reply that such a sender takes as final, be it a refusal or not.
+pub fn Cluster.accept(edit self, reply: Reply) {
+  if reply.answer is some(:stale_map | :frozen) | none {
+    @audit.check_refusal(reply)
+  } else {
+    @audit.check_reply(reply)
+  }
+}
+
+// Gives an order to the range's leader in the majority, if it has one.
+pub fn Cluster.tell(edit self, range: RangeId, order: Order) {
+  if @leader(range) is some(server) { @nodes[server].obey(range, order) }
+}
+
+// The servers that are up and in touch, on whichever side has over half of all the servers. It's
+// empty if neither has.
+pub fn Cluster.majority(self) -> List<ServerId> {
+  for is_cut_off in [false, true] {
+    var side = List<ServerId>()
+    for server, is_up in @is_up {
+      if is_up and @cut_off.has(server) == is_cut_off { side.push(server) }
+    }
+
+    if side.size > @is_up.size / 2 { return side }
+  }
+
+  []
+}
+
+// The range's leader in the majority. One that has yet to hear of a later term doesn't count.
+pub fn Cluster.leader(self, range: RangeId) -> ServerId? {
+  holders = @majority().filter(server => @nodes[server].replicas.has(range))
+  term = try holders.map(server => @nodes[server].replicas[range].member.term).max()
+  holders.first_where(server => {
+    member = @nodes[server].replicas[range].member
+    member.is_leader() and member.term == term
+  })
+}
+
 pub fn Cluster.crash(edit self, server: ServerId) {
   require @is_up[server]
 
@@ -96,6 +145,7 @@ pub fn Cluster.tick(edit self) { @tick_with(@network.tick()) }
 
 fn Cluster.tick_with(edit self, take arrivals: List<Packet>) {
   @now += 1
+  @inbox.clear()
   for packet in take arrivals {
     match take packet {
       :to_server(server, message) => if @is_up[server] {
@@ -125,7 +175,7 @@ fn Cluster.tick_with(edit self, take arrivals: List<Packet>) {
 // every range and dropped all others. Their rows are then checked.
 pub fn Cluster.has_settled(self) -> Bool {
   for server, node in @nodes {
-    if @is_up[server] and not @is_at_rest(node) { return false }
+    if @is_up[server] and not (@has_caught_up(server) and @is_at_rest(node)) { return false }
   }
 
   for server, node in @nodes {
@@ -137,17 +187,20 @@ pub fn Cluster.has_settled(self) -> Bool {
   true
 }
 
-fn Cluster.is_at_rest(self, node: Node) -> Bool {
-  var sizes = List<Size>()
-  for owner in @audit.owners {
+// Whether a server has applied all that's committed, and has replicas of just the live ranges.
+pub fn Cluster.has_caught_up(self, server: ServerId) -> Bool {
+  replicas = @nodes[server].replicas
+  replicas.size == @audit.owners.size and @audit.owners.all(owner => {
     range = owner.descriptor.id()
-    replica = node.replicas.get(range) else return false
-    if owner.status is not :active or replica.applied < @audit.last_index(range) { return false }
-    sizes.push(replica.range.rows.size)
-  }
+    replicas.get(range) is some(replica) and replica.applied >= @audit.last_index(range)
+  })
+}
 
-  if node.replicas.size != sizes.size { return false }
+// The node must have caught up.
+fn Cluster.is_at_rest(self, node: Node) -> Bool {
+  if @audit.owners.any(owner => owner.status is not :active) { return false }
   max_rows = @settings.max_rows else return true
+  sizes = @audit.owners.map(owner => node.replicas[owner.descriptor.id()].range.rows.size)
   for i in 1..sizes.size {
     if sizes[i - 1] + sizes[i] <= max_rows / 2 { return false }
   }
@@ -178,7 +231,9 @@ fn Cluster.record(edit self, take entry: Applied) {
 }
 
 fn Cluster.deliver_reply(edit self, reply: Reply) {
-  if @clients[reply.client].receive(reply) {
+  if reply.client >= @clients.size {
+    @inbox.push(reply)
+  } else if @clients[reply.client].receive(reply) {
     @audit.check_reply(reply)
     @counts.operations += 1
   }

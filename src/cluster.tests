@@ -1,5 +1,6 @@
 import random
-import ./descriptor { Key, RangeId }
+import ./descriptor { Key }
+import ./helpers { put_request }
 import ./raft_log { Index, Term }
 import ./range { Action, Answer, Range }
 
@@ -330,4 +331,74 @@ test "servers keep their word and agree, though each group lags in its own way" 
 
   cluster.finish_with_any_majority(edit rng)
   witness.check(cluster)
+}
+
+test "a majority is over half of the servers, up and on the same side" {
+  (down, cut_off, majority) = each<(List<ServerId>, List<ServerId>, List<ServerId>)>(
+    ([], [], [0, 1, 2, 3]),
+    ([1], [1], [0, 2, 3]),
+    ([0], [1], []),
+    ([], [0, 1], []),
+    ([], [0, 1, 3], [0, 1, 3]),
+    ([3], [0, 1, 3], []),
+  )
+  var cluster = tiny_cluster(4, 0, 1)
+  for server in down { cluster.crash(server) }
+  cluster.partition(cut_off)
+  expect cluster.majority() == majority
+}
+
+test "a deposed leader isn't taken for the leader, before or after it's reconnected" {
+  var cluster = Cluster(
+    Settings { server_count: 3, key_count: 12, max_rows: none },
+    0,
+    0,
+    random.new(each(1..10)),
+  )
+  whole = cluster.whole().id()
+  for _ in 0..500 { cluster.tick() }
+  deposed = cluster.leader(whole) else panic("there's been time for an election")
+  cluster.partition([deposed])
+  expect cluster.leader(whole) is none
+
+  for _ in 0..500 { cluster.tick() }
+  elected = cluster.leader(whole) else panic("there's been time for an election")
+  cluster.partition([])
+  expect cluster.nodes[deposed].replicas[whole].member.is_leader()
+  expect cluster.leader(whole) == elected and elected != deposed
+
+  cluster.tell(whole, :split(5))
+  for _ in 0..100 { cluster.tick() }
+  expect cluster.audit.owners.size == 2 and cluster.has_settled()
+}
+
+// Sends a write from outside to the leader, and returns the reply.
+fn Cluster.write_from_outside(edit self) -> Reply {
+  leader = @leader(@whole().id()) else panic("the group has just committed a write")
+  @send(leader, put_request(@whole(), 9))
+  while @inbox.is_empty() { @tick() }
+  @inbox[0]
+}
+
+test "a reply to another sender is in the inbox for a tick, and is audited once it's accepted" {
+  var cluster = with_one_row(7)
+  reply = cluster.write_from_outside()
+  expect reply.answer == :written
+  cluster.accept(reply)
+  cluster.tick()
+  expect cluster.inbox.is_empty()
+  expect cluster.accept(Reply { ..reply, sequence: 2 }) fails :false_reply
+}
+
+test "a write that takes effect, before or after its sender takes it as refused, ends the run" {
+  var cluster = with_one_row(7)
+  answer = each<Answer?>(:frozen, :stale_map, none)
+  refusal = Reply { client: 9, sequence: 1, answer, owner: cluster.whole(), leader: none }
+  if each(true, false) {
+    cluster.accept(refusal)
+    expect cluster.write_from_outside() fails :refused_write
+  } else {
+    _ = cluster.write_from_outside()
+    expect cluster.accept(refusal) fails :refused_write
+  }
 }
