@@ -1,44 +1,58 @@
 // What the command prints about a run.
 import unicode
 import ./audit { Change }
-import ./cluster { Cluster, Event, Tick }
+import ./cluster { Cluster, Event }
 import ./descriptor { Descriptor, RangeId }
+import ./node { Node }
 
 // All that happened to one range. Its name is its place in the order of births.
 data Life {
   name: Text,
   first: Descriptor,
-  born_at: Tick,
+  born_at: Size,
   children: List<RangeId> = [],
   absorbed: List<RangeId> = [],
   parent: RangeId? = none,
-  end: (Tick, RangeId)? = none,  // When it was merged away, and into which range.
+  end: (Size, RangeId)? = none,  // When it was merged away, and into which range.
 }
 
-type Family { root: RangeId, lives: Map<RangeId, Life> }
+// What births and merges are dated by: the simulation's ticks, or a script's lines.
+pub type TimeUnit = tick | line
 
-fn Family.new(whole: Descriptor, history: [(Tick, Event)]) -> Family {
-  var lives = Map<RangeId, Life>()
-  lives[whole.id()] = Life { name: "r1", first: whole, born_at: 0 }
-  for (tick, event) in history {
-    if event is :change(:split(left, right)) {
-      lives[left.id()].children.push(right.id())
-      lives[right.id()] = Life {
-        name: "r{lives.size + 1}",
-        first: right,
-        born_at: tick,
-        parent: left.id(),
-      }
-    } else if event is :change(:merged(merge, _)) {
-      lives[merge.left.id()].absorbed.push(merge.right.id())
-      lives[merge.right.id()].end = (tick, merge.left.id())
-    }
+pub type Family {
+  root: RangeId,
+  unit: TimeUnit,
+  lives: Map<RangeId, Life> = Map(),
+  by_name: Map<Text, RangeId> = Map(),
+}
+
+pub fn Family.new(whole: Descriptor, history: [(Size, Event)], unit: TimeUnit = :tick) -> Family {
+  var family = Family { root: whole.id(), unit }
+  family.add(whole, 0, none)
+  for (time, event) in history { family.record(time, event) }
+  family
+}
+
+pub fn Family.record(edit self, time: Size, event: Event) {
+  if event is :change(:split(left, right)) {
+    @lives[left.id()].children.push(right.id())
+    @add(right, time, left.id())
+  } else if event is :change(:merged(merge, _)) {
+    @lives[merge.left.id()].absorbed.push(merge.right.id())
+    @lives[merge.right.id()].end = (time, merge.left.id())
   }
-
-  Family { root: whole.id(), lives }
 }
 
-fn Family.name(self, range: RangeId) -> Str { @lives[range].name }
+fn Family.add(edit self, first: Descriptor, born_at: Size, parent: RangeId?) {
+  name = "r{@lives.size + 1}"
+  @by_name[name] = first.id()
+  @lives[first.id()] = Life { name, first, born_at, parent }
+}
+
+// The range that was given this name, though it may since have been merged away.
+pub fn Family.find(self, name: Str) -> RangeId? { @by_name.get(name) }
+
+pub fn Family.name(self, range: RangeId) -> Str { @lives[range].name }
 
 fn keys_text(descriptor: Descriptor) -> Text { "[{descriptor.start}, {descriptor.end})" }
 
@@ -49,9 +63,28 @@ fn table_text(rows: [List<Text>], alignments: [unicode.Align]) -> Text {
 // The ranges of a cluster that has settled, with their ancestry, and totals for the run.
 pub fn summary(cluster: Cluster) -> Text {
   family = Family(cluster.whole(), cluster.history)
-  "Ranges\n{ranges_text(cluster, family)}\n"
-    + "Ancestry\n{table_text(family.tree(), [])}\n"
-    + "Totals\n{totals_text(cluster)}"
+  "{ranges_and_ancestry(cluster, family)}\nTotals\n{totals_text(cluster)}"
+}
+
+pub fn ranges_and_ancestry(cluster: Cluster, family: Family) -> Text {
+  "Ranges\n{ranges_text(cluster, family)}\nAncestry\n{table_text(family.tree(), [])}"
+}
+
+// A line for each of a server's own replicas, by first key.
+pub fn replica_lines(node: Node, family: Family) -> List<Text> {
+  node.replicas.keys().sorted_by(id => id.start).map(id => {
+    range = node.replicas[id].range
+    state = match range.status {
+      :active => "active"
+      :merging(_) => "merging"
+      :aborting(_) => "aborting"
+      :frozen(_) => "frozen"
+    }
+
+    rows = range.rows.keys().sorted().map(key => "{key}={range.rows[key]}").join(", ")
+    "{family.name(id)} {keys_text(range.descriptor)} generation {range.descriptor.generation} "
+      + "{state} \{{rows}}"
+  })
 }
 
 fn ranges_text(cluster: Cluster, family: Family) -> Text {
@@ -84,15 +117,15 @@ fn Family.tree(self) -> List<List<Text>> {
   while pending.pop() is some((range, branch, indent)) {
     life = @lives[range]
     birth = if life.parent is none { "began as" } else { "split off as" }
-    fate: Text = if life.end is some((tick, into)) {
-      "merged into {@name(into)} at tick {tick}"
+    fate: Text = if life.end is some((time, into)) {
+      "merged into {@name(into)} at {@unit.name} {time}"
     } else {
       "live"
     }
 
     rows.push([
       "{branch}{life.name}",
-      "{birth} {keys_text(life.first)} at tick {life.born_at}",
+      "{birth} {keys_text(life.first)} at {@unit.name} {life.born_at}",
       fate,
     ])
     for i, child in reverse life.children {

@@ -1,6 +1,8 @@
 import random
+import ./cluster { Tick }
 import ./descriptor { Key, Merge, whole_table }
 import ./node { Settings }
+import ./planner { Order }
 import ./range { Action, Operation }
 
 const whole = whole_table(100)
@@ -89,4 +91,35 @@ test "the totals count each kind of event, and the packets" {
     "refusals while frozen 0",
     "catch-ups by snapshot 0",
   ]
+}
+
+test "an ancestry can be dated by lines, and a name outlives its range" {
+  family = Family(whole, sample_history(), :line)
+  expect family.tree()[2]
+    == ["│ └─r3", "split off as [80, 100) at line 20", "merged into r2 at line 70"]
+  expect family.find("r1") == whole.id() and family.find("r3") == RangeId { start: 80, born: 3 }
+  expect family.find(each("r0", "r5", "r01")) is none
+}
+
+test "a server's replicas are listed by first key, in each state that they pass through" {
+  var cluster =
+    Cluster(Settings { server_count: 1, key_count: 100, max_rows: none }, 1, 0, random.new(1))
+  cluster.do_all([10, 9], :put(1))
+  var seen = List<List<Text>>()
+  for order in [Order.split(50), :split(20), :begin_merge, :abort_merge] {
+    cluster.tell(whole.id(), order)
+    for _ in 0..100 {
+      cluster.tick()
+      seen.push_unique(replica_lines(cluster.nodes[0], Family(whole, cluster.history)))
+    }
+  }
+
+  expect seen.last() == [
+    "r1 [0, 20) generation 4 active \{9=1, 10=1}",
+    "r3 [20, 50) generation 4 active \{}",
+    "r2 [50, 100) generation 2 active \{}",
+  ]
+  expect seen.any(lines => lines.has("r3 [20, 50) generation 3 frozen \{}"))
+  state = each("merging", "aborting")
+  expect seen.any(lines => lines.has("r1 [0, 20) generation 3 {state} \{9=1, 10=1}"))
 }
