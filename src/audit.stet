@@ -52,6 +52,14 @@ pub fn Audit.new(whole: Descriptor) -> Audit {
 
 pub fn Audit.last_index(self, range: RangeId) -> Index { @logs.get(range)?.last else 0 }
 
+pub fn Audit.owner(self, key: Key) -> Owner { @owners[@position(key)] }
+
+// This is none if the range has been merged away.
+pub fn Audit.live_range(self, range: RangeId) -> Owner? {
+  owner = @owner(range.start)
+  if owner.descriptor.id() == range { owner } else { none }
+}
+
 // Whether no replica has yet been seen to get this far.
 pub fn Audit.is_new(self, applied: Applied) -> Bool {
   applied.index > @last_index(applied.descriptor.id())

@@ -4,7 +4,7 @@ import random { Rng }
 const max_delay_ticks = 3
 
 // A repeat can come after the range that it was meant for has split or merged more than once.
-const max_repeat_delay_ticks = 400
+pub const max_repeat_delay_ticks = 400
 
 pub type Percent = Int where 0 <= it <= 100
 

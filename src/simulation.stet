@@ -13,7 +13,7 @@ const min_fault_ticks = 20
 const max_fault_ticks = 300
 
 // Far longer than any fault, election or merge takes.
-const stall_ticks = 50_000
+pub const stall_ticks = 50_000
 
 pub data Scenario {
   seed: u64,

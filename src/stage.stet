@@ -1,0 +1,233 @@
+// Runs a script on a cluster, a line at a time. Each line begins with the majority caught up and
+// nothing under way, which is why the seed and the loss can't change its answer.
+import random
+import ./audit { Owner, Violation }
+import ./cluster { Cluster, Tick }
+import ./descriptor { Descriptor, Generation, Key, RangeId }
+import ./network { Percent, max_repeat_delay_ticks }
+import ./node { Reply, Settings }
+import ./planner { Order }
+import ./raft { ServerId }
+import ./range { Operation, Request, Sequence }
+import ./report { Family }
+import ./script { Fault, Line, Name, Step, Via }
+import ./simulation { stall_ticks }
+
+const reply_timeout_ticks = 30
+
+pub data Setup { seed: u64, server_count: Size, key_count: Key, loss: Percent }
+
+// `answers` has one for each line, up to where a broken rule ended the run.
+pub data Outcome { answers: List<Text>, family: Family, cluster: Cluster, violation: Violation? }
+
+type Stage {
+  cluster: Cluster,
+  family: Family,
+  answers: List<Text> = [],
+  generations: Set<(RangeId, Generation)> = Set(),  // All that each range has had.
+  sequence: Sequence = 0,
+  line_number: Size = 0,
+  deadline: Tick = 0,
+}
+
+pub fn run(lines: [Line], setup: Setup) -> Outcome {
+  var stage = Stage(setup), violation: Violation? = none
+  stage.run(lines) catch broken { violation = broken }
+  Stage { answers, family, cluster, .. } = take stage
+  Outcome { answers, family, cluster, violation }
+}
+
+fn Stage.new(setup: Setup) -> Stage {
+  Setup { seed, server_count, key_count, loss } = setup
+  settings = Settings { server_count, key_count, max_rows: none }
+  cluster = Cluster(settings, 0, loss, random.stream(seed, 1))
+  Stage { family: Family(cluster.whole(), [], :line), cluster }
+}
+
+fn Stage.run(edit self, lines: [Line]) {
+  for line in lines { @play(line) }
+  @finish()
+}
+
+fn Stage.play(edit self, line: Line) {
+  @line_number = line.number
+  @deadline = @cluster.now + stall_ticks
+
+  // A line takes a range through one new generation at most, so none is missed.
+  for owner in @cluster.audit.owners {
+    @generations.add((owner.descriptor.id(), owner.descriptor.generation))
+  }
+
+  answer = @answer(line.step)
+  @answers.push(answer)
+  @catch_up()
+}
+
+fn Stage.finish(edit self) {
+  @cluster.network.loss = 0
+  for server in 0..@cluster.nodes.size { @heal(server) }
+  for owner in copy @cluster.audit.owners {
+    if owner.status is :merging(_) {
+      @deadline = @cluster.now + stall_ticks
+      @carry_out(:abort_merge, owner)
+    }
+  }
+
+  // The last of the late packets get to arrive, so that the audit sees what they do.
+  @deadline = @cluster.now + stall_ticks
+  for _ in 0..max_repeat_delay_ticks { @tick() }
+  while not @cluster.has_settled() { @tick() }
+}
+
+fn Stage.answer(edit self, step: Step) -> Text {
+  match step {
+    :show(server) => return @show(server)
+    :heal(server) => @heal(server)
+    :heal_all => for server in 0..@cluster.nodes.size { @heal(server) }
+    :fault(fault, server) => @cause(fault, server)
+    _ if @cluster.majority().is_empty() => return "no majority"
+    :request(operation, via) => return @request(operation, via)
+    :split(key) => return @split(key)
+    :freeze(name) => return @freeze(name)
+    :commit(name) => return @end_merge(name, :commit_merge)
+    :abort(name) => return @end_merge(name, :abort_merge)
+    :leader_fault(fault, name) => {
+      range = @live_range(name) else return "no such range"
+      leader = @await_leader(range.descriptor.id())
+      @cause(fault, leader)
+    }
+  }
+
+  "ok"
+}
+
+fn Stage.show(self, server: ServerId) -> Text {
+  if not @cluster.is_up[server] { return "down" }
+  "up" + report.replica_lines(@cluster.nodes[server], @family).map(line => "\n    {line}").join("")
+}
+
+fn Stage.cause(edit self, fault: Fault, server: ServerId) {
+  match fault {
+    :crash => if @cluster.is_up[server] { @cluster.crash(server) }
+    :cut => if not @cluster.cut_off.has(server) {
+      @cluster.partition((@cluster.cut_off + [server]).sorted())
+    }
+  }
+}
+
+fn Stage.heal(edit self, server: ServerId) {
+  if not @cluster.is_up[server] { @cluster.restart(server) }
+  if @cluster.cut_off.has(server) {
+    @cluster.partition(@cluster.cut_off.filter(other => other != server))
+  }
+}
+
+fn Stage.request(edit self, operation: Operation, via: Via?) -> Text {
+  owner = @cluster.audit.owner(operation.key).descriptor
+  var range = owner.id(), generation = owner.generation
+
+  // A generation that has yet to come must never be sent, since a late copy could be served in it.
+  if via is some(map) {
+    (range, generation) = @known_generation(map) else return "no such generation"
+  }
+
+  @sequence += 1
+  reply = @ask(Request { client: 0, sequence: @sequence, range, generation, operation })
+  @cluster.accept(reply)
+  match reply.answer {
+    some(:found(some(value))) => "{value}"
+    some(:found(none)) => "none"
+    some(:written | :already_written) => "ok"
+    some(:frozen) => "frozen"
+    some(:stale_map) | none =>
+      "refused, now {@family.name(reply.owner.id())} generation {reply.owner.generation}"
+  }
+}
+
+fn Stage.known_generation(self, via: Via) -> (RangeId, Generation)? {
+  map = (try @family.find(via.range), try via.generation)
+  if @generations.has(map) { map } else { none }
+}
+
+// Sends the request until its range's log answers it. A range that's been merged away has no log,
+// so any server of the majority turns the request away. One outside it might name an old owner.
+fn Stage.ask(edit self, request: Request) -> Reply {
+  is_live = @cluster.audit.live_range(request.range) is not none
+  loop {
+    server = if is_live { @await_leader(request.range) } else { @cluster.majority()[0] }
+    @cluster.send(server, request)
+    for _ in 0..reply_timeout_ticks {
+      @tick()
+      for reply in @cluster.inbox {
+        is_final = reply.answer is not none or not is_live
+        if reply.sequence == request.sequence and is_final { return reply }
+      }
+    }
+  }
+}
+
+fn Stage.split(edit self, key: Key) -> Text {
+  range = @cluster.audit.owner(key)
+  if range.descriptor.start == key { return "already split" }
+  if range.status is not :active { return "busy" }
+  @carry_out(:split(key), range)
+  @family.name(@cluster.audit.owner(key).descriptor.id())
+}
+
+fn Stage.freeze(edit self, name: Name) -> Text {
+  right = @live_range(name) else return "no such range"
+  if right.descriptor.start == 0 { return "no left neighbor" }
+  left = @left_of(right)
+  if left.status is not :active or right.status is not :active { return "busy" }
+  @carry_out(:begin_merge, left)
+  "ok"
+}
+
+fn Stage.end_merge(edit self, name: Name, order: Order) -> Text {
+  right = @live_range(name) else return "no such range"
+  if right.status is not :frozen(_) { return "not frozen" }
+  @carry_out(order, @left_of(right))
+  "ok"
+}
+
+fn Stage.live_range(self, name: Str) -> Owner? { @cluster.audit.live_range(try @family.find(name)) }
+
+fn Stage.left_of(self, right: Owner) -> Owner { @cluster.audit.owner(right.descriptor.start - 1) }
+
+// Gives the order until the range's log has committed it, and waits for the steps that follow.
+fn Stage.carry_out(edit self, order: Order, range: Owner) {
+  while @cluster.audit.owner(range.descriptor.start) == range {
+    @cluster.tell(range.descriptor.id(), order)
+    @tick()
+  }
+
+  while @owes_a_step(range.descriptor) { @tick() }
+}
+
+// Whether a range's right neighbor has yet to freeze for it, or its abort has yet to finish.
+fn Stage.owes_a_step(self, range: Descriptor) -> Bool {
+  match @cluster.audit.owner(range.start).status {
+    :merging(merge) => @cluster.audit.owner(merge.right.start).status != :frozen(merge)
+    :aborting(_) => true
+    :active | :frozen(_) => false
+  }
+}
+
+fn Stage.await_leader(edit self, range: RangeId) -> ServerId {
+  loop {
+    if @cluster.leader(range) is some(server) { return server }
+    @tick()
+  }
+}
+
+fn Stage.catch_up(edit self) {
+  majority = @cluster.majority()
+  while not majority.all(server => @cluster.has_caught_up(server)) { @tick() }
+}
+
+fn Stage.tick(edit self) {
+  recorded = @cluster.history.size
+  @cluster.tick()
+  for (_, event) in @cluster.history[recorded..] { @family.record(@line_number, event) }
+  if @cluster.now > @deadline { fail Violation.stalled }
+}

@@ -1,0 +1,108 @@
+import ./script { Limits }
+
+fn lines_of(texts: [Str], setup: Setup) -> List<Line> {
+  script.parse(texts.join("\n"), Limits {
+    key_count: setup.key_count,
+    server_count: setup.server_count,
+  })
+}
+
+// Runs lines written as "command: answer", at several seeds and losses, and checks the answers.
+fn expect_answers(server_count: Size, expected: [Str]) {
+  setup = Setup { seed: each(1, 2, 3), server_count, key_count: 100, loss: each(0, 50) }
+  lines = lines_of(expected.map(text => text.cut(':').0), setup)
+  outcome = run(lines, setup)
+  expect outcome.violation is none
+  for at, line in lines { expect "{line.text}: {outcome.answers[at]}" == expected[at] }
+}
+
+test "a frozen range refuses, and its left neighbor serves, until the merge is ended" {
+  expect_answers(3, [
+    "put 70 1: ok",
+    "split 50: r2",
+    "freeze r2: ok",
+    "put 70 2: frozen",
+    "put 10 3: ok",
+    "split 20: busy",
+    "{each("commit", "abort")} r2: ok",
+    "get 70: 1",
+    "delete 10: ok",
+    "get 10: none",
+  ])
+}
+
+test "a map of a range that's gone is refused, though a stale server still has the range" {
+  expect_answers(3, [
+    "split 50: r2",
+    "cut 0: ok",
+    "freeze r2: ok",
+    "commit r2: ok",
+    "split 50: r3",
+    "put 70 1 via r2 2: refused, now r3 generation 4",
+    "put 70 1 via r3 5: no such generation",
+    "put 70 1 via r3 99999999999999999999: no such generation",
+    "freeze r3: ok",
+    "abort r3: ok",
+    "get 70 via r3 5: none",
+    "crash leader r2: no such range",
+  ])
+}
+
+test "with no majority, that's the answer before any other" {
+  expect_answers(2, [
+    "{each("crash", "cut")} 1: ok",
+    "put 1 1: no majority",
+    "get 1 via r9 1: no majority",
+    "split 0: no majority",
+    "freeze r9: no majority",
+    "commit r9: no majority",
+    "abort r9: no majority",
+    "cut leader r9: no majority",
+    "heal 1: ok",
+    "get 1: none",
+  ])
+}
+
+test "a server that's healed outside a majority shows its disk, unless it never stopped" {
+  expect_answers(3, [
+    "put 1 1: ok",
+    "crash 0: ok",
+    "crash 1: ok",
+    "cut 1: ok",
+    "show 1: down",
+    "heal 2: ok",
+    "show 2: up\n    r1 [0, 100) generation 1 active \{1=1}",
+    "crash 2: ok",
+    "heal 2: ok",
+    "show 2: up\n    r1 [0, 100) generation 1 active \{}",
+  ])
+}
+
+test "a leader's fault strikes the server that leads that range" {
+  setup = Setup { seed: u64(each(1..10)), server_count: 5, key_count: 100, loss: 0 }
+  fault = each("crash", "cut")
+  lines = lines_of(["split 50", "crash leader r1", "heal", "get 70", "{fault} leader r2"], setup)
+  var stage = Stage(setup)
+  for line in lines[..4] { stage.play(line) }
+  r2 = RangeId { start: 50, born: 2 }
+  leader = stage.cluster.nodes.find_where(node => node.replicas[r2].member.is_leader())
+  stage.play(lines[4])
+  expect stage.cluster.majority().size == 4
+  expect leader is some(server) and not stage.cluster.majority().has(server)
+  expect stage.cluster.cut_off.is_empty() == (fault == "crash")
+}
+
+test "at the end, faults heal and open merges abort" {
+  setup = Setup { seed: 1, server_count: 3, key_count: 100, loss: 50 }
+  lines = lines_of(["split 50", "freeze r2", "crash 0", "cut 1"], setup)
+  Outcome { cluster, violation, .. } = run(lines, setup)
+  expect violation is none and cluster.majority() == [0, 1, 2]
+  expect cluster.audit.owners.map(owner => owner.descriptor.generation) == [3, 3]
+}
+
+// With this loss only the late copies arrive, and too few of them in time to elect one of so many.
+test "a line that can't finish ends the run, with the answers so far" {
+  setup = Setup { seed: 1, server_count: 15, key_count: 100, loss: 100 }
+  outcome = run(lines_of(["split 0", "put 1 1", "heal"], setup), setup)
+  expect outcome.violation == :stalled and outcome.answers == ["already split"]
+}
