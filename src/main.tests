@@ -1,5 +1,5 @@
 // These tests run the real main on a simulated machine.
-import server/scenarios { CommandResult, run_command, start_command }
+import server/scenarios { CommandResult, run_command, start_command, write_file }
 
 fn with_tool(scene: fn()) { scenarios.run(main, autostart: false, scene) }
 
@@ -110,5 +110,338 @@ test "a reader that goes away ends the tool with 141" with scenarios {
     process = start_command("--rows 0")
     process.close_output()
     expect process.wait_for_exit(1m) == 141
+  })
+}
+
+fn run_script_file(text: [u8], options: Str) -> CommandResult {
+  write_file("case.txt", text)
+  run_command("--script case.txt {options}")
+}
+
+// The script is the lines of its own output, without their answers. `skipped` is those that it
+// doesn't print, by number.
+fn expect_transcript(options: Str, printed: Str, skipped: [(Size, Str)] = []) {
+  var lines = printed.cut_text("\n\n").0.lines().filter_map(line => {
+    (command, answer) = line.cut(':')
+    if answer is none { none } else { command.trim() }
+  })
+
+  for (number, text) in skipped { lines.insert(number - 1, text) }
+  with_tool(() => {
+    expect run_script_file(lines.join("\n") + "\n", options)
+      == CommandResult { exit_code: 0, stdout: "{printed}\n", stderr: "" }
+  })
+}
+
+test "a script crashes the left leader just after a freeze" with scenarios {
+  printed = """
+    Script
+      put 10 1: ok
+      put 70 2: ok
+      split 50: r2
+      freeze r2: ok
+      crash leader r1: ok
+      get 70: frozen
+      put 70 3: frozen
+      put 20 4: ok
+      commit r2: ok
+      get 70: 2
+      heal: ok
+      show 0: up
+        r1 [0, 100) generation 3 active \{10=1, 20=4, 70=2}
+
+    Ranges
+      range  keys      generation  rows  split from  absorbed
+      r1     [0, 100)           3     3  -           r2
+
+    Ancestry
+      r1    began as [0, 100) at line 0       live
+      └─r2  split off as [50, 100) at line 4  merged into r1 at line 11
+
+    No rule was broken, and every server has the same rows.
+    """
+
+  expect_transcript("--keys 100", printed, [
+    (1, "# The left leader crashes just after the freeze."),
+    (5, ""),
+  ])
+}
+
+test "a script sends requests from old maps" with scenarios {
+  printed = """
+    Script
+      put 70 1 via r1 1: ok
+      split 50: r2
+      put 70 2 via r1 1: refused, now r2 generation 2
+      get 10 via r1 1: refused, now r1 generation 2
+      get 70 via r1 2: refused, now r2 generation 2
+      put 70 3 via r2 3: no such generation
+      get 70 via r2 1: no such generation
+      get 70 via r9 1: no such generation
+      freeze r2: ok
+      delete 70 via r2 2: frozen
+      get 70 via r1 1: refused, now r2 generation 2
+      abort r2: ok
+      get 70 via r2 2: refused, now r2 generation 3
+      get 70 via r2 3: 1
+      split 80: r3
+      freeze r2: ok
+      commit r2: ok
+      get 70 via r2 4: refused, now r1 generation 5
+      get 70 via r1 4: no such generation
+      get 70 via r1 5: 1
+      delete 70: ok
+      delete 70: ok
+      get 70: none
+
+    Ranges
+      range  keys       generation  rows  split from  absorbed
+      r1     [0, 80)             5     0  -           r2
+      r3     [80, 100)           4     0  r2          -
+
+    Ancestry
+      r1      began as [0, 100) at line 0        live
+      └─r2    split off as [50, 100) at line 2   merged into r1 at line 17
+        └─r3  split off as [80, 100) at line 15  live
+
+    No rule was broken, and every server has the same rows.
+    """
+
+  expect_transcript("--servers 3 --keys 100 --loss 50 --seed 7", printed)
+}
+
+test "a script shows a stale server, and waits for a majority" with scenarios {
+  printed = """
+    Script
+      put 60 6: ok
+      put 5 1: ok
+      split 50: r2
+      freeze r2: ok
+      cut 2: ok
+      commit r2: ok
+      put 60 7: ok
+      split 30: r3
+      put 40 4: ok
+      show 2: up
+        r1 [0, 50) generation 2 merging \{5=1}
+        r2 [50, 100) generation 2 frozen \{60=6}
+      show 0: up
+        r1 [0, 30) generation 4 active \{5=1}
+        r3 [30, 100) generation 4 active \{40=4, 60=7}
+      crash 0: ok
+      get 60: no majority
+      put 60 8: no majority
+      split 0: no majority
+      crash leader r1: no majority
+      show 0: down
+      heal 2: ok
+      show 2: up
+        r1 [0, 30) generation 4 active \{5=1}
+        r3 [30, 100) generation 4 active \{40=4, 60=7}
+      get 60: 7
+
+    Ranges
+      range  keys       generation  rows  split from  absorbed
+      r1     [0, 30)             4     1  -           r2
+      r3     [30, 100)           4     2  r1          -
+
+    Ancestry
+      r1    began as [0, 100) at line 0       live
+      ├─r2  split off as [50, 100) at line 3  merged into r1 at line 6
+      └─r3  split off as [30, 100) at line 8  live
+
+    No rule was broken, and every server has the same rows.
+    """
+
+  expect_transcript("--servers 3 --keys 100 --loss 25", printed)
+}
+
+test "a script's splits and merges are refused in the order given" with scenarios {
+  printed = """
+    Script
+      split 0: already split
+      split 20: r2
+      split 40: r3
+      split 60: r4
+      split 40: already split
+      freeze r1: no left neighbor
+      freeze r5: no such range
+      commit r2: not frozen
+      freeze r3: ok
+      freeze r3: busy
+      freeze r2: busy
+      freeze r4: busy
+      split 30: busy
+      split 50: busy
+      split 40: already split
+      split 10: r5
+      commit r2: not frozen
+      abort r2: not frozen
+      commit r3: ok
+      abort r3: no such range
+      cut leader r3: no such range
+      freeze r4: ok
+      freeze r5: ok
+      show 0: up
+        r1 [0, 10) generation 3 merging \{}
+        r5 [10, 20) generation 3 frozen \{}
+        r2 [20, 60) generation 5 merging \{}
+        r4 [60, 100) generation 4 frozen \{}
+
+    Ranges
+      range  keys       generation  rows  split from  absorbed
+      r1     [0, 10)             4     0  -           -
+      r5     [10, 20)            4     0  r1          -
+      r2     [20, 60)            6     0  r1          r3
+      r4     [60, 100)           5     0  r3          -
+
+    Ancestry
+      r1        began as [0, 100) at line 0       live
+      ├─r2      split off as [20, 100) at line 2  live
+      │ └─r3    split off as [40, 100) at line 3  merged into r2 at line 19
+      │   └─r4  split off as [60, 100) at line 4  live
+      └─r5      split off as [10, 20) at line 16  live
+
+    No rule was broken, and every server has the same rows.
+    """
+
+  expect_transcript("--servers 1 --keys 100", printed)
+}
+
+test "a script's majority may be the side that's cut off" with scenarios {
+  printed = """
+    Script
+      put 1 1: ok
+      put 9 9: ok
+      split 5: r2
+      freeze r2: ok
+      crash 0: ok
+      crash 1: ok
+      crash 1: ok
+      commit r2: no majority
+      crash 2: ok
+      crash 3: ok
+      heal: ok
+      show 3: up
+        r1 [0, 5) generation 2 merging \{1=1}
+        r2 [5, 10) generation 2 frozen \{9=9}
+      cut 0: ok
+      cut 1: ok
+      abort r2: no majority
+      cut 2: ok
+      abort r2: ok
+      put 9 10: ok
+      show 0: up
+        r1 [0, 5) generation 3 active \{1=1}
+        r2 [5, 10) generation 3 active \{9=10}
+      crash 2: ok
+      delete 9: no majority
+
+    Ranges
+      range  keys     generation  rows  split from  absorbed
+      r1     [0, 5)            3     1  -           -
+      r2     [5, 10)           3     1  r1          -
+
+    Ancestry
+      r1    began as [0, 10) at line 0      live
+      └─r2  split off as [5, 10) at line 3  live
+
+    No rule was broken, and every server has the same rows.
+    """
+
+  expect_transcript("--servers 4 --keys 10 --loss 0", printed)
+}
+
+test "a script may have tabs and CRLF, and its comments any bytes" with scenarios {
+  printed = """
+    Script
+      put 9999 4294967295: ok
+      split 9999: r2
+      cut leader r2: ok
+      get 9999: 4294967295
+
+    Ranges
+      range  keys           generation  rows  split from  absorbed
+      r1     [0, 9999)               2     0  -           -
+      r2     [9999, 10000)           2     1  r1          -
+
+    Ancestry
+      r1    began as [0, 10000) at line 0         live
+      └─r2  split off as [9999, 10000) at line 4  live
+
+    No rule was broken, and every server has the same rows.
+    """
+
+  note = each<List<u8>>(concat(["a note"]), [0xe9, 0xff])
+  text = concat([
+    "\t put  9999\t4294967295 \r\n  # ",
+    note,
+    "\r\n\r\nsplit 9999\r\ncut leader r2\r\nget 9999",
+  ])
+  with_tool(() => {
+    expect run_script_file(text, "")
+      == CommandResult { exit_code: 0, stdout: "{printed}\n", stderr: "" }
+  })
+}
+
+test "a script's history comes after its answers" with scenarios {
+  with_tool(() => {
+    plain = run_script_file("cut 3\ncut 1\ncut 1\nsplit 5\nheal 3\n", "").stdout.split_text("\n\n")
+    var parts = run_command("--script case.txt --history").stdout.split_text("\n\n")
+    expect parts.remove(1).lines()[1..].map(line => line.words().list()[1..].join(" ")) == [
+      "the network cuts off server 3",
+      "the network cuts off server 1, server 3",
+      "r1 splits, keeping [0, 5) and giving [5, 10000) to r2",
+      "the network cuts off server 1",
+      "the network heals",
+    ]
+    expect parts == plain
+  })
+}
+
+test "a script's seed and loss reach its run" with scenarios {
+  with_tool(() => {
+    first = run_script_file("split 5\nsplit 9\nsplit 7\n", "--history")
+    other = run_command("--script case.txt --history {each("--seed 2", "--loss 50")}")
+    expect first.exit_code == 0 and other.exit_code == 0 and first != other
+  })
+}
+
+test "a wrong script, or an option that can't go with one, is named and nothing runs"
+    with scenarios {
+  (text, options, complaint) = each(
+    ("put 1 1\n\n# keys end at 99\nget 100\njump 3\n", "--keys 100", "line 4:"),
+    ("show 2\nshow 3\n", "--servers 3", "line 2:"),
+    ("get 1\n", "--script missing.txt", "missing.txt"),
+    ("get 1\n", "--crashes 8", "--crashes can't"),
+    ("get 1\n", "--partitions=3", "--partitions can't"),
+    ("get 1\n", "--clients 4", "--clients can't"),
+    ("get 1\n", "--keys 10 --rows 200", "--rows can't"),
+    ("get 1\n", "--keep 201", "--keep can't"),
+    ("get 1\n", "--rounds 1", "--rounds can't"),
+    ("get 1\n", "--max-rows 20", "--max-rows can't"),
+  )
+  with_tool(() => {
+    refused = run_script_file(text, options)
+    expect refused.exit_code == 2 and refused.stdout == "" and refused.stderr.contains(complaint)
+  })
+}
+
+fn stall_in_a_script() -> u8 {
+  lines = [
+    Line { number: 1, text: "crash 0", step: :fault(:crash, 0) },
+    Line { number: 2, text: "split 5", step: :split(5) },
+  ]
+
+  finish_script(lines, Setup { seed: 1, server_count: 15, key_count: 10, loss: 100 }, false)
+}
+
+test "a script that breaks a rule prints its answers so far, and then the history" with scenarios {
+  scenarios.run(stall_in_a_script, autostart: false, () => {
+    expect run_command("") == CommandResult {
+      exit_code: 1,
+      stdout: "Script\n  crash 0: ok\n\nHistory\n  0  server 0 crashes\n",
+      stderr: "ranges: at tick 50001, the cluster stopped making progress\n",
+    }
   })
 }
