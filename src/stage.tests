@@ -1,4 +1,5 @@
 import ./script { Limits }
+import ./stage_model { Model }
 
 fn lines_of(texts: [Str], setup: Setup) -> List<Line> {
   script.parse(texts.join("\n"), Limits {
@@ -105,4 +106,92 @@ test "a line that can't finish ends the run, with the answers so far" {
   setup = Setup { seed: 1, server_count: 15, key_count: 100, loss: 100 }
   outcome = run(lines_of(["split 0", "put 1 1", "heal"], setup), setup)
   expect outcome.violation == :stalled and outcome.answers == ["already split"]
+}
+
+// The model knows nothing of the seed or the loss, so no answer that it gives can depend on them.
+test "any script gets the model's answers, and leaves its rows on every server" (seed: u64) {
+  set_time_limit(120s)
+  var rng = random.new(seed)
+  (server_count, key_count) = (rng.between(1, 6), rng.between(1, 12))
+  setup = Setup { seed, server_count, key_count, loss: min(rng.below(8) * 10, 50) }
+  var stage = Stage(setup), model = Model(key_count, server_count)
+
+  // Short logs make lagging servers catch up by snapshot.
+  if rng.chance(0.5) {
+    settings = Settings { server_count, key_count, max_rows: none, min_log_entries: 2 }
+    stage.cluster = Cluster(settings, 0, setup.loss, random.stream(seed, 1))
+  }
+
+  for _ in 0..rng.below(200) {
+    line = lines_of([model.random_line(edit rng)], setup)[0]
+    before = stage.cluster.majority()
+    stage.play(line)
+    if model.answer(line.text) is some(answer) { expect stage.answers.last() == answer }
+
+    // Only the cluster knows which server led.
+    if line.step is :leader_fault(fault, _) {
+      struck = before.filter(server => {
+        if fault is :crash {
+          not stage.cluster.is_up[server]
+        } else {
+          stage.cluster.cut_off.has(server)
+        }
+      })
+
+      for server in struck { _ = model.answer("{fault.name} {server}") }
+    }
+
+    for server, node in stage.cluster.nodes {
+      if model.is_in_majority(server) {
+        expect report.replica_lines(node, stage.family) == model.replicas()
+      }
+    }
+  }
+
+  stage.finish()
+  model.abort_all()
+  for node in stage.cluster.nodes {
+    expect report.replica_lines(node, stage.family) == model.replicas()
+  }
+}
+
+test "a refused write has no effect, whenever a copy of it arrives" {
+  setup = Setup { seed: 1, server_count: 3, key_count: 100, loss: 0 }
+  (range, generation) = each(
+    (RangeId { start: 50, born: 2 }, 2),
+    (RangeId { start: 0, born: 1 }, 1),
+    (RangeId { start: 0, born: 1 }, 2),
+  )
+  var stage = Stage(setup)
+  for line in lines_of(["split 50", "freeze r2"], setup) { stage.play(line) }
+  write = "put 70 1 via {stage.family.name(range)} {generation}"
+  later = [
+    write,
+    each("commit r2", "abort r2"),
+    "split 60",
+    "split 50",
+    "crash leader r1",
+    "get 70",
+  ]
+  operation = Operation { key: 70, action: :put(1) }
+  for line in lines_of(later, setup) {
+    stage.play(line)
+    for server in 0..3 {
+      stage.cluster.send(server, Request { client: 0, sequence: 1, range, generation, operation })
+    }
+
+    for _ in 0..100 { stage.tick() }
+  }
+
+  stage.finish()
+  expect stage.answers[2] != "ok" and stage.answers.last() == "none"
+}
+
+test "a write with no majority, or from a generation to come, sends nothing" {
+  setup = Setup { seed: 1, server_count: 2, key_count: 100, loss: 0 }
+  lines = lines_of(["put 1 1 via r1 2", "cut 0", "put 1 1"], setup)
+  var stage = Stage(setup)
+  for line in lines { stage.play(line) }
+  expect stage.answers == ["no such generation", "ok", "no majority"]
+  expect stage.cluster.network.sent == 0
 }
