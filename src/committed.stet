@@ -7,7 +7,7 @@ part proofs/committed, proofs/lineage
 
 import ./descriptor { Descriptor, Key, Merge, whole_table }
 import ./directory { Directory }
-import ./planner { MaxRows, Neighbors }
+import ./planner { MaxRows, Neighbors, Order }
 import ./range { Command, Effect, Range, is_transition }
 
 pub type CommittedTable {
@@ -108,13 +108,20 @@ pub fn CommittedTable.proposal(
   own: Size,
   left: Size,
   right: Size,
-  max_rows: MaxRows,
+  max_rows: MaxRows?,
   is_overdue: Bool,
 ) -> Command? {
   claim if result is some(command) { has_grounds(@past, command) }
 
   neighbors = Neighbors { left: @past.get(left), right: @past.get(right) }
   planner.next_command(try @past.get(own), neighbors, max_rows, is_overdue)
+}
+
+// What an order leads to when its server's replicas are in any two states of the past.
+pub fn CommittedTable.ordered(self, order: Order, own: Size, right: Size) -> Command? {
+  claim if result is some(command) { has_grounds(@past, command) }
+
+  planner.ordered_command(order, try @past.get(own), @past.get(right))
 }
 
 // Applies the next entry of the range that begins at `start`.

@@ -35,3 +35,10 @@ test "the planner's steps split a table and merge it again" {
   table.show(6)
   expect table.map.is_merged_away(right_half)
 }
+
+test "an order splits a table" {
+  var table = CommittedTable(100)
+  command = table.ordered(:split(60), own: 0, right: 0) else panic("there's a step to take")
+  _ = table.commit(0, command)
+  expect table.owner(59) == 0 and table.owner(60) == 60
+}

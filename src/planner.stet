@@ -31,6 +31,11 @@ pub fn next_command(
     neighbors.right is some(right) and identical(frozen, right)
   }
 
+  // With no `max_rows`, no range splits, and no merge begins, commits or aborts, however overdue.
+  claim if max_rows is none {
+    result is none | some(:freeze(_) | :release(_) | :finish_abort(_))
+  }
+
   if answer_to_left(range, neighbors.left) is some(command) { return command }
   if range.status is :aborting(merge) and has_moved_on(neighbors.right, merge.right) {
     return :finish_abort(merge)
@@ -59,6 +64,17 @@ pub fn next_command(
 // The command that carries out an order. It's none once the order has been carried out, and while
 // this server's replica of the right range isn't ready for it.
 pub fn ordered_command(order: Order, range: Range, right: read Range?) -> Command? {
+  // It's just what was ordered, and a commit carries a state that the right range was seen in.
+  claim if result is some(command) {
+    match order {
+      :split(at) => command is :split(_, key) and key == at
+      :begin_merge => command is :begin_merge(_)
+      :commit_merge =>
+        command is :commit_merge(frozen) and right is some(seen) and identical(frozen, seen)
+      :abort_merge => command is :abort_merge(_)
+    }
+  }
+
   match (order, range.status) {
     (:split(at), :active) if range.descriptor.start < at < range.descriptor.end =>
       :split(range.descriptor, at)

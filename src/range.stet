@@ -105,6 +105,16 @@ pub fn Range.apply(edit self, command: Command) -> Effect {
     result is :answered(:stale_map | :frozen)
   }
 
+  // A refusal is final, unless the request named a generation that was still to come. No later
+  // entry, not even the release of a frozen range, lets a copy of that request be served.
+  claim if command is :request(request) and request.generation <= (old @descriptor).generation {
+    (result is :answered(:stale_map | :frozen)) == is_shut_out(old self, request)
+  }
+
+  claim every request: Request {
+    if is_shut_out(old self, request) { is_shut_out(self, request) }
+  }
+
   // Nothing changes a frozen range but the release from its own merge.
   claim if old @status is :frozen(merge) and not (command is :release(ended) and ended == merge) {
     identical(self, old self)

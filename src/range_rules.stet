@@ -27,6 +27,16 @@ spec fn has_served(before: Range, request: Request, answer: Answer, after: Range
   answer is :written and has_written(before, request, after)
 }
 
+// Whether the request is for a generation that's over, or for this one and can't be served in it.
+spec fn is_shut_out(range: Range, request: Request) -> Bool {
+  own = range.descriptor
+  request.generation < own.generation
+    or (request.generation == own.generation
+      and (request.range != own.id()
+        or not own.has(request.operation.key)
+        or range.status is :frozen(_)))
+}
+
 // A write changes only its own row, and records only itself, so no later write is taken for a
 // repeat.
 spec fn has_written(before: Range, request: Request, after: Range) -> Bool {

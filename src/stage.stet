@@ -45,6 +45,9 @@ fn Stage.new(setup: Setup) -> Stage {
 }
 
 fn Stage.run(edit self, lines: [Line]) {
+  // The command says that every server has the same rows, and this is the call that checks it.
+  claim if succeeds { last Cluster.has_settled returned true }
+
   for line in lines { @play(line) }
   @finish()
 }
