@@ -1,6 +1,6 @@
 #!/bin/sh
 # Runs the built program, $PROGRAM, on a large table, with many servers, with many clients, and
-# through a long outage.
+# through a long outage, and then on large scripts.
 set -e
 
 # Checks that the run succeeds, and that the ranges that it prints follow on from each other, from 0
@@ -23,3 +23,27 @@ check_run 4294967295 5000 --rows 50000 --max-rows 200 --clients 64 --crashes 100
 check_run 200 40 --rows 200 --servers 255
 check_run 10000 100 --rows 2000 --clients 2000
 check_run 10000 40 --servers 2 --clients 100 --partitions 2000
+
+# Checks that script.txt runs, prints the same with no loss as with the most, and has this answer.
+check_script() {
+  answer=$1
+  shift
+  "$PROGRAM" --script script.txt --loss 0 "$@" > out
+  "$PROGRAM" --script script.txt --loss 50 --seed 2 "$@" > lossy
+  cmp out lossy
+  grep -qxF "  $answer" out || { echo "$*: expected '$answer'"; exit 1; }
+}
+
+{ seq 0 49999 | sed 's/.*/put & &/'; seq 1000 1000 49000 | sed 's/^/split /'; echo get 49999; } > script.txt
+check_script 'get 49999: 49999' --keys 4294967295
+
+seq 2 5001 | awk '{ print "split 5\nfreeze r" $1 "\ncommit r" $1 }' > script.txt
+check_script 'commit r5001: ok'
+
+# With the barest majority of the most servers, every election and entry needs all of their votes.
+{
+  echo split 50
+  seq 0 126 | sed 's/^/crash /'
+  printf 'put 70 1\nfreeze r2\ncommit r2\nsplit 60\ncut 200\nheal 0\nget 70\n'
+} > script.txt
+check_script 'get 70: 1' --servers 255

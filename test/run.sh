@@ -36,3 +36,14 @@ for seed in $(seq 1 50); do
   expect_exit 0 "$PROGRAM" --seed "$seed" --servers $((seed % 5 + 2)) --keys 100 --rows 60 \
     --keep 4 --rounds 3 --max-rows 4 --crashes 40 --partitions 15 --loss "$seed"
 done
+
+# A script is read from a real file, wherever that is.
+mkdir cases
+printf 'split 50\r\nfreeze r2\r\nget 70\r\n' > cases/frozen.txt
+expect_exit 0 "$PROGRAM" --script "$PWD/cases/frozen.txt"
+expect_text out 'get 70: frozen'
+
+expect_exit 2 "$PROGRAM" --script cases
+expect_text err 'cases'
+
+if [ -w /dev/full ]; then expect_exit 3 sh -c '"$PROGRAM" --script cases/frozen.txt > /dev/full'; fi
