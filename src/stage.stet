@@ -68,7 +68,7 @@ fn Stage.play(edit self, line: Line) {
 
 fn Stage.finish(edit self) {
   @cluster.network.loss = 0
-  for server in 0..@cluster.nodes.size { @heal(server) }
+  @heal_all()
   for owner in copy @cluster.audit.owners {
     if owner.status is :merging(_) {
       @deadline = @cluster.now + stall_ticks
@@ -86,7 +86,7 @@ fn Stage.answer(edit self, step: Step) -> Text {
   match step {
     :show(server) => return @show(server)
     :heal(server) => @heal(server)
-    :heal_all => for server in 0..@cluster.nodes.size { @heal(server) }
+    :heal_all => @heal_all()
     :fault(fault, server) => @cause(fault, server)
     _ if @cluster.majority().is_empty() => return "no majority"
     :request(operation, via) => return @request(operation, via)
@@ -123,6 +123,12 @@ fn Stage.heal(edit self, server: ServerId) {
   if @cluster.cut_off.has(server) {
     @cluster.partition(@cluster.cut_off.filter(other => other != server))
   }
+}
+
+// The network heals first, so that the history has one event for it and not one for each server.
+fn Stage.heal_all(edit self) {
+  if not @cluster.cut_off.is_empty() { @cluster.partition([]) }
+  for server in 0..@cluster.nodes.size { @heal(server) }
 }
 
 fn Stage.request(edit self, operation: Operation, via: Via?) -> Text {

@@ -195,3 +195,10 @@ test "a write with no majority, or from a generation to come, sends nothing" {
   expect stage.answers == ["no such generation", "ok", "no majority"]
   expect stage.cluster.network.sent == 0
 }
+
+test "healing every server is one event for the network, be it by a line or at the end" {
+  setup = Setup { seed: 1, server_count: 3, key_count: 100, loss: 0 }
+  lines = lines_of(["cut 0", "cut 2", each("heal", "show 0")], setup)
+  expect run(lines, setup).cluster.history.map(((_, event)) => event)
+    == [:partition([0]), :partition([0, 2]), :heal]
+}
