@@ -27,12 +27,87 @@ and frozen ranges resume:
     tmp/main --max-rows 4 --crashes 40 --loss 25 --history
 
 It exits with 0 if every rule held, 1 if one broke (it then prints the history, and names the rule),
-2 for a wrong option, 3 if the output couldn't be written, and 141 if its reader went away. The last
-two say nothing about the rules.
+2 for a wrong option or script, 3 if the output couldn't be written, and 141 if its reader went
+away. The last two say nothing about the rules.
 
 Every group's heartbeats are simulated, so time grows with ranges × ticks: `--rows 10000` makes some
 700 ranges and takes about 30 seconds. Every range remembers each client's last write, so 20,000
 clients on 1,400 ranges take about 4 GB.
+
+## Staging a case
+`--script FILE` replaces the random workload and faults. The table starts empty, as r1, its ranges
+split and merge only when told, and merges never time out. Only `--seed`, `--servers`, `--keys`,
+`--loss` and `--history` may go with it. With this in case.txt:
+
+```
+# The left leader crashes just after the freeze.
+put 70 2
+split 50
+freeze r2
+crash leader r1
+put 70 3
+commit r2
+get 70 via r2 2
+heal
+show 0
+```
+
+`tmp/main --script case.txt --keys 100` prints:
+
+```
+Script
+  put 70 2: ok
+  split 50: r2
+  freeze r2: ok
+  crash leader r1: ok
+  put 70 3: frozen
+  commit r2: ok
+  get 70 via r2 2: refused, now r1 generation 3
+  heal: ok
+  show 0: up
+    r1 [0, 100) generation 3 active {70=2}
+
+Ranges
+  range  keys      generation  rows  split from  absorbed
+  r1     [0, 100)           3     1  -           r2
+
+Ancestry
+  r1    began as [0, 100) at line 0       live
+  └─r2  split off as [50, 100) at line 3  merged into r1 at line 7
+
+No rule was broken, and every server has the same rows.
+```
+
+K is a key, V is 0 to 4294967295, S is a server from 0, R is a name like `r2`, and G is a generation
+from 1. A line gets the first answer that applies.
+
+| Line | What it does | Answers |
+|-|-|-|
+| `get K` | Reads | `frozen`, the value or `none` |
+| `put K V`, `delete K` | Writes | `frozen`, `ok` |
+| Those, then `via R G` | Sends it from that map, unmended | `no such generation` if R never had G, `refused, now r2 generation 3`, or as above |
+| `split K` | Starts a new range at K | `already split`, `busy` in a merge, the new range's name |
+| `freeze R` | Begins merging R into its left neighbor, and holds R frozen | `no such range`, `no left neighbor`, `busy`, `ok` |
+| `commit R`, `abort R` | Ends that merge | `no such range`, `not frozen`, `ok` |
+| `crash S` | Stops a server | `ok` |
+| `cut S` | Moves it to the side of cut-off servers, which reach only each other | `ok` |
+| `crash leader R`, `cut leader R` | Does that to R's leader in the majority | `no such range`, `ok` |
+| `heal S`, `heal` | Restarts and reconnects one server, or all | `ok` |
+| `show S` | Lists that server's own replicas, however stale | `down`, `up` |
+
+A majority is over half of the servers, up and in touch, on either side of a cut. It catches up
+completely after each line. Without one, every line but `show`, `heal` and a fault by number answers
+`no majority`, and does nothing. At the end, all faults heal and open merges abort.
+
+Blank lines, and those whose first word starts with `#`, are skipped. The whole script is checked
+before any of it runs, and the first wrong line is named.
+
+A script that names no leader prints the same whatever the seed and loss, apart from History and
+`show` of a server outside the majority. A write that's answered `ok` is never lost, and one that's
+answered otherwise never takes effect.
+
+100,000 writes take about a second, and 1,000 splits about three. A leader sends a missing server
+all the entries that it lacks each time, so 50,000 writes while one is down can take a minute.
 
 ## How it works
 - **A split** is one entry. Each replica that applies it starts a replica of the new right half.
@@ -42,6 +117,9 @@ clients on 1,400 ranges take about 4 GB.
 - **A lagging server** catches up by log or snapshot, and asks for a snapshot of any range that it
   hasn't heard of. It drops a replica once it sees a later range own that one's first key.
 - **A client** routes by its own map. An old generation is refused, and the reply mends the map.
+- **A script** sends each request through the network to its range's leader in the majority. Splits
+  and merges are orders to that leader, which logs them. Refusals such as `busy` come from the
+  committed ranges, and log nothing.
 
 | In src/ | What's there |
 |-|-|
@@ -49,6 +127,7 @@ clients on 1,400 ranges take about 4 GB.
 | raft, raft_log, raft_rules | Elections and replication, and the rules proved of each member |
 | node, replica, directory, client | The rules that each server and client follows |
 | network, cluster, workload, simulation, audit | The simulation, and its checks |
+| script, stage | Reading a script, and running it on a cluster |
 | group | The proof that a group agrees on one log |
 | committed | The proof that splits and merges are safe together |
 | proofs/ | Their lemmas. For the argument about Raft, begin with raft_history |
@@ -56,6 +135,8 @@ clients on 1,400 ranges take about 4 GB.
 ## What's proved
 Of the code that applies a range's log entries:
 - A request that carries an old generation is refused, and changes nothing.
+- Once a range has refused a request for its own generation or an earlier one, it refuses every copy
+  of it, whatever entries come between.
 - A frozen range serves nothing, and only the release from its own merge changes it.
 - A read gives the range's row, and a write changes just that row. A range never applies a write
   that it remembers applying, and a write adds only itself to that memory. Splits and merges keep
@@ -90,6 +171,8 @@ Of the code of each server and client:
   again from its snapshot, as a follower.
 - A replica catches up by applying each committed command once and in order, and a snapshot that it
   makes holds its state at that index. Making one keeps its vote and its later entries.
+- The planner, given no limit on rows, never chooses to split a range, or to begin, commit or abort
+  a merge. It turns an order only into the kind of entry that was ordered.
 - A leader logs each request that it's given, unless that very request is waiting in its log.
 - A client's retry is the same operation under the same number, and only an answer that served that
   number finishes it.
@@ -98,7 +181,7 @@ Of the code of each server and client:
 - Learning a descriptor drops only the replicas that the map shows to be gone. A snapshot never
   makes a replica of such a range, or one in place of a replica that's there.
 
-Of the simulation, that a run only succeeds once the cluster has said that it's settled.
+Of the simulation, with a script or without, that a run only succeeds once the cluster has said that it's settled.
 
 ## Where the proofs stop
 **No proof joins the two models to each other, or to a running server.** The code in node.stet that
@@ -112,10 +195,14 @@ that a leader is elected, that a split or a merge begins when it's due, that lag
 up, and that operations and merges finish once a majority is back. So are the options, the simulated
 faults and the report.
 
+A script's reading and its answers are only tested too. That includes that they don't depend on the
+seed or the loss, and that a write is never sent without a majority, or for a generation to come.
+
 ## What's checked in every run
 An audit checks each applied entry and each accepted reply against a plain table, and at the end
 every server's rows. It looks for gaps and overlaps, old or reused generations, early resumes,
-replicas that disagree, old reads, and lost or repeated writes.
+replicas that disagree, old reads, and lost or repeated writes. In a script it also looks for a
+refused write that takes effect, and the run doesn't end until the last late packet has arrived.
 
 The tests run it on generated clusters of 1 to 7 servers under random faults, and show it faulty
 histories that it has to catch. They also plant a forged reply, wrong rows and a different log in a
@@ -124,3 +211,6 @@ running cluster, each of which has to end the run.
 One test silences a group at a time and repeats packets of any age. At every tick, it checks that
 replicas have the same state at the same index, keep their votes and committed entries, and are
 dropped only when their range is gone, and for good.
+
+Generated scripts run on 1 to 6 servers, with up to 50% loss. After every line, its answer and the
+replicas of each server in the majority have to match a plain model that has no logs or network.
