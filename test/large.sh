@@ -34,7 +34,11 @@ check_script() {
   grep -qxF "  $answer" out || { echo "$*: expected '$answer'"; exit 1; }
 }
 
-{ seq 0 49999 | sed 's/.*/put & &/'; seq 1000 1000 49000 | sed 's/^/split /'; echo get 49999; } > script.txt
+{
+  seq 0 49999 | sed 's/.*/put & &/'
+  seq 1000 1000 49000 | sed 's/^/split /'
+  echo get 49999
+} > script.txt
 check_script 'get 49999: 49999' --keys 4294967295
 
 seq 2 5001 | awk '{ print "split 5\nfreeze r" $1 "\ncommit r" $1 }' > script.txt
