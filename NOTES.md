@@ -1,7 +1,10 @@
 # Notes
 
 ## Open questions about the spec
-None.
+- Should `get K at S` answer when S is up, but outside the majority? The ticket says `unavailable`
+  "if S can't answer", and names only a server that's down. One that's cut off can't tell whether
+  its replica is old, so its answer could break rules 2, 4 and 9. For now it's `unavailable`, even
+  if it has missed nothing. `show S` still gives its stale rows.
 
 ## What must always hold
 1. Every key belongs to exactly one committed range, even if that range is briefly frozen.
@@ -21,6 +24,7 @@ None.
    `show` of a server outside the majority.
 10. A script's write that's answered `ok` is never lost. One that's answered otherwise never takes
     effect, however late its packets arrive.
+11. A read at a chosen server changes no row, range or generation.
 
 ## Other rules that a user would notice
 - Keys and values are whole numbers.
@@ -52,6 +56,7 @@ None.
   upper limit. Any `r` followed by digits is a name, though no range is called `r0` or `r02`.
 - In a script, `heal` only restarts a server that's down. Until it's in a majority again, `show`
   gives each of its replicas as of that replica's last snapshot, so they may overlap.
+- `get K at S` takes no ticks and sends no packets, so it doesn't move anything in History.
 - While a script has no majority, no ticks pass, so servers don't catch up with each other.
 - A script's History is in ticks. It leaves out a fault that changed nothing, and after each `cut`
   or `heal` it lists all the servers that are still cut off.
