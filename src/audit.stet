@@ -76,6 +76,7 @@ pub fn Audit.observe(edit self, take applied: Applied) -> Change? {
 
   if applied.command is :request(request) and applied.effect is :answered(answer) {
     @check_answer(range, request, answer)
+    @follow_answer(request, answer)
   }
 
   change = @follow_shape(applied)
@@ -117,7 +118,8 @@ fn Audit.position(self, key: Key) -> Size {
   @owners.partition_point(owner => owner.descriptor.start <= key) - 1
 }
 
-fn Audit.check_answer(edit self, range: RangeId, request: Request, answer: Answer) {
+// Checks that a range may give this answer now, be it in its log or straight from a replica.
+pub fn Audit.check_answer(self, range: RangeId, request: Request, answer: Answer) {
   if answer is :stale_map | :frozen { return }
   key = request.operation.key
   owner = @owners[@position(key)]
@@ -125,9 +127,13 @@ fn Audit.check_answer(edit self, range: RangeId, request: Request, answer: Answe
   if owner.descriptor.generation != request.generation { fail Violation.stale_served }
   if owner.status is :frozen(_) { fail Violation.frozen_served }
   if (answer is :found(_)) != (request.operation.action is :get) { fail Violation.wrong_answer }
+  if answer is :found(value) and value != @rows.get(key) { fail Violation.wrong_rows }
+}
 
+fn Audit.follow_answer(edit self, request: Request, answer: Answer) {
+  if answer is :stale_map | :frozen { return }
+  key = request.operation.key
   if answer is :found(value) {
-    if value != @rows.get(key) { fail Violation.wrong_rows }
     @reads.add((request.client, request.sequence, value))
   } else if answer is :written {
     if @writes.has((request.client, request.sequence)) { fail Violation.repeated_write }

@@ -89,6 +89,16 @@ pub fn Cluster.accept(edit self, reply: Reply) {
   }
 }
 
+// Reads from one server's own replica, with no packets, and has the audit check the answer.
+pub fn Cluster.read_at(self, server: ServerId, request: Request) -> Reply {
+  require request.operation.action is :get
+  require @majority().has(server) and @has_caught_up(server)
+
+  reply = @nodes[server].look_up(request)
+  if reply.answer is some(answer) { @audit.check_answer(request.range, request, answer) }
+  reply
+}
+
 // Gives an order to the range's leader in the majority, if it has one.
 pub fn Cluster.tell(edit self, range: RangeId, order: Order) {
   if @leader(range) is some(server) { @nodes[server].obey(range, order) }

@@ -1,6 +1,6 @@
 import random
 import ./descriptor { Key }
-import ./helpers { put_request }
+import ./helpers { get_request, put_request }
 import ./raft_log { Index, Term }
 import ./range { Action, Answer, Range }
 
@@ -184,6 +184,18 @@ test "a cluster doesn't settle with the wrong rows on any one server" {
   server = each(0..3)
   cluster.nodes[server] = with_one_row(8).nodes[server]
   expect cluster.has_settled() fails :wrong_rows
+}
+
+test "a read at a server comes from that server, and a wrong row there ends the run" {
+  var cluster = with_one_row(7)
+  (wrong, server) = (each(0..3), each(0..3))
+  cluster.nodes[wrong] = with_one_row(8).nodes[wrong]
+  request = get_request(cluster.whole(), 1)
+  if server == wrong {
+    expect cluster.read_at(server, request) fails :wrong_rows
+  } else {
+    expect cluster.read_at(server, request).answer == :found(7)
+  }
 }
 
 test "a server that applies another entry than the rest did ends the run" {

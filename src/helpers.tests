@@ -18,6 +18,10 @@ pub fn put_request(descriptor: Descriptor, key: Key) -> Request {
   }
 }
 
+pub fn get_request(descriptor: Descriptor, key: Key) -> Request {
+  Request { ..put_request(descriptor, key), operation: Operation { key, action: :get } }
+}
+
 pub fn with_rows(descriptor: Descriptor, keys: [Key]) -> Range {
   after(Range(descriptor), keys.map(key => Command.request(put_request(descriptor, key))))
 }

@@ -28,7 +28,9 @@ pub type Message =
 pub data Reply {
   client: ClientId,
   sequence: Sequence,
-  answer: Answer?,  // This is none if the server doesn't lead the range that was asked for.
+  // This is none if the server doesn't lead the range that was asked for, or, from `look_up`, if it
+  // has no replica of it.
+  answer: Answer?,
   owner: Descriptor,
   leader: ServerId?,  // The leader of `owner`.
 }
@@ -112,6 +114,14 @@ pub fn Node.obey(edit self, range: RangeId, order: Order) {
   right = @neighbors(replica.range.descriptor).right
   command = planner.ordered_command(order, replica.range, right) else return
   @replicas[range].member.propose(command)
+}
+
+// Answers a read from this server's own replica, whether or not it leads. The replica may be stale,
+// and the server can't tell, so the caller has to know that it has caught up.
+pub fn Node.look_up(self, request: Request) -> Reply {
+  require request.operation.action is :get
+
+  @reply(request, @replicas.get(request.range)?.range.look_up(request))
 }
 
 // Reads go through the log too, so a deposed or lagging leader can't answer from an old state.

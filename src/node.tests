@@ -1,5 +1,5 @@
 import random
-import ./helpers { put_request }
+import ./helpers { get_request, put_request }
 import ./range { Action, Operation }
 
 // Three servers, whose messages take one tick. Those of the `silenced` range's group are lost.
@@ -83,6 +83,20 @@ test "an old map is refused, and the reply says where to go" {
   trio.shrink_and_merge()
   later = trio.ask(0, right_half, 70, :get) else panic("the server replies")
   expect later.answer is none and later.owner.id() == whole.id() and later.owner.has(70)
+}
+
+test "any server reads its own replica, and refuses an old map" {
+  var trio = Trio()
+  server = each(0..3)
+  trio.grow_and_split()
+  expect trio.nodes[server].look_up(get_request(right_half, 70)).answer == :found(70)
+  expect trio.nodes[server].look_up(get_request(right_half, 71)).answer == :found(none)
+  refused = trio.nodes[server].look_up(get_request(each(whole, left_half), 70))
+  expect refused.answer == :stale_map and refused.owner == right_half
+
+  trio.shrink_and_merge()
+  gone = trio.nodes[server].look_up(get_request(right_half, 70))
+  expect gone.answer is none and gone.owner.id() == whole.id() and gone.owner.has(70)
 }
 
 test "a server that missed a split gets both halves by snapshot" {

@@ -195,14 +195,26 @@ fn Range.renew(edit self) {
   @descriptor = @descriptor.renewed()
 }
 
+// Answers a read as an entry of the log would be answered in this state.
+pub fn Range.look_up(self, request: Request) -> Answer {
+  require request.operation.action is :get
+  claim has_served(self, request, result, self)
+
+  @refusal(request) else :found(@rows.get(request.operation.key))
+}
+
+fn Range.refusal(self, request: Request) -> Answer? {
+  is_current = request.range == @descriptor.id() and request.generation == @descriptor.generation
+  if not is_current or not @descriptor.has(request.operation.key) { return :stale_map }
+  if @status is :frozen(_) { :frozen } else { none }
+}
+
 fn Range.serve(edit self, request: Request) -> Answer {
   claim has_served(old self, request, result, self)
 
-  key = request.operation.key
-  is_current = request.range == @descriptor.id() and request.generation == @descriptor.generation
-  if not is_current or not @descriptor.has(key) { return :stale_map }
-  if @status is :frozen(_) { return :frozen }
+  if @refusal(request) is some(refusal) { return refusal }
 
+  key = request.operation.key
   match request.operation.action {
     :get => return :found(@rows.get(key))
     _ if @has_applied(request.client, request.sequence) => return :already_written
