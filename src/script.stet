@@ -13,6 +13,7 @@ pub type Fault = crash | cut
 
 pub type Step =
   | request(Operation, Via?)
+  | read_at(Key, ServerId, Via?)
   | split(Key)
   | freeze(Name)
   | commit(Name)
@@ -57,6 +58,7 @@ pub fn parse(text: Str, limits: Limits) -> List<Line> {
 
 fn Limits.step(self, words: [Str]) -> Step {
   match words {
+    ["get", key, "at", server, ..] => :read_at(@key(key), @server(server), parse_via(words[4..]))
     ["get", key, ..] => @request(key, :get, words[2..])
     ["put", key, value, ..] => @request(key, :put(parse_value(value)), words[3..])
     ["delete", key, ..] => @request(key, :delete, words[2..])
@@ -76,11 +78,17 @@ fn Limits.step(self, words: [Str]) -> Step {
 }
 
 fn Limits.request(self, key: Str, action: Action, rest: [Str]) -> Step {
-  operation = Operation { key: @key(key), action }
-  match rest {
-    [] => :request(operation, none)
-    ["via", name, generation] =>
-      :request(operation, Via { range: parse_name(name), generation: parse_generation(generation) })
+  :request(Operation { key: @key(key), action }, parse_via(rest))
+}
+
+// Reads the end of a line, which may be empty.
+fn parse_via(words: [Str]) -> Via? {
+  match words {
+    [] => none
+    ["via", name, generation] => Via {
+      range: parse_name(name),
+      generation: parse_generation(generation),
+    }
     else => fail Problem.bad_form
   }
 }

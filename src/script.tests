@@ -12,6 +12,8 @@ test "each kind of line is read, up to the limits of its numbers" {
       "put 1 0 via r0 99999999999999999999",
       :request(Operation { key: 1, action: :put(0) }, Via { range: "r0", generation: none }),
     ),
+    ("get 99 at 2", :read_at(99, 2, none)),
+    ("get 0 at 00 via r2 3", :read_at(0, 0, Via { range: "r2", generation: 3 })),
     ("split 99", :split(99)),
     ("freeze r2", :freeze("r2")),
     ("commit r10", :commit("r10")),
@@ -30,6 +32,7 @@ test "each kind of line is read, up to the limits of its numbers" {
 test "blank lines and comments are counted, and words end up singly spaced" {
   lines = parse("\t cut  leader\tr1 \r\n  # a note\r\n\r\n \t\n#heal\nheal", limits)
   expect lines.map(line => "{line.number}: {line.text}") == ["1: cut leader r1", "6: heal"]
+  expect parse("get\t70  at 2", limits).map(line => line.text) == ["get 70 at 2"]
   expect parse("", limits).is_empty()
 }
 
@@ -43,10 +46,20 @@ test "the first wrong line is named" {
     ("get 1 via r1", :bad_form),
     ("get 1 via r1 1 1", :bad_form),
     ("split 5 via r1 1", :bad_form),
+    ("get 1 at", :bad_form),
+    ("get 1 at 0 at 0", :bad_form),
+    ("get 1 at 0 via r1", :bad_form),
+    ("get 1 via r1 1 at 0", :bad_form),
+    ("get 1 at 0 via r1 1 at 0", :bad_form),
+    ("put 1 1 at 0", :bad_form),
+    ("delete 1 at 0", :bad_form),
+    ("split 5 at 0", :bad_form),
     ("heal leader r1", :bad_form),
     ("show", :bad_form),
     ("get\u{c}1", :bad_form),
     ("get 100", :bad_key),
+    ("get 100 at 0", :bad_key),
+    ("get at 0", :bad_key),
     ("split 100", :bad_key),
     ("get -0", :bad_key),
     ("get +1", :bad_key),
@@ -58,12 +71,16 @@ test "the first wrong line is named" {
     ("cut 3", :bad_server),
     ("heal 3", :bad_server),
     ("show 3", :bad_server),
+    ("get 1 at 3", :bad_server),
+    ("get 1 at -0", :bad_server),
+    ("get 1 at leader r1", :bad_server),
     ("crash leader", :bad_server),
     ("freeze 2", :bad_name),
     ("commit r", :bad_name),
     ("cut leader r-1", :bad_name),
     ("get 1 via R1 1", :bad_name),
     ("get 1 via r1 0", :bad_generation),
+    ("get 1 at 0 via r1 0", :bad_generation),
     ("get 1 via r1 -1", :bad_generation),
   )
   expect parse("get 1\n\n{text}\njump\n", limits) fails BadLine { number: 3, problem }

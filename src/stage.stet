@@ -90,6 +90,7 @@ fn Stage.answer(edit self, step: Step) -> Text {
     :fault(fault, server) => @cause(fault, server)
     _ if @cluster.majority().is_empty() => return "no majority"
     :request(operation, via) => return @request(operation, via)
+    :read_at(key, server, via) => return @read_at(key, server, via)
     :split(key) => return @split(key)
     :freeze(name) => return @freeze(name)
     :commit(name) => return @end_merge(name, :commit_merge)
@@ -132,17 +133,31 @@ fn Stage.heal_all(edit self) {
 }
 
 fn Stage.request(edit self, operation: Operation, via: Via?) -> Text {
+  request = @next_request(operation, via) else return "no such generation"
+  @sequence = request.sequence
+  reply = @ask(request)
+  @cluster.accept(reply)
+  @describe(reply)
+}
+
+fn Stage.read_at(self, key: Key, server: ServerId, via: Via?) -> Text {
+  // A server that's cut off can't tell whether its replica is old, so it's as if it were down.
+  if not @cluster.majority().has(server) { return "unavailable" }
+  request = @next_request(Operation { key, action: :get }, via) else return "no such generation"
+  @describe(@cluster.read_at(server, request))
+}
+
+// This is none if the map names a generation that its range never had.
+fn Stage.next_request(self, operation: Operation, via: Via?) -> Request? {
   owner = @cluster.audit.owner(operation.key).descriptor
   var range = owner.id(), generation = owner.generation
 
   // A generation that has yet to come must never be sent, since a late copy could be served in it.
-  if via is some(map) {
-    (range, generation) = @known_generation(map) else return "no such generation"
-  }
+  if via is some(map) { (range, generation) = try @known_generation(map) }
+  Request { client: 0, sequence: @sequence + 1, range, generation, operation }
+}
 
-  @sequence += 1
-  reply = @ask(Request { client: 0, sequence: @sequence, range, generation, operation })
-  @cluster.accept(reply)
+fn Stage.describe(self, reply: Reply) -> Text {
   match reply.answer {
     some(:found(some(value))) => "{value}"
     some(:found(none)) => "none"

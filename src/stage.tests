@@ -54,6 +54,8 @@ test "with no majority, that's the answer before any other" {
     "{each("crash", "cut")} 1: ok",
     "put 1 1: no majority",
     "get 1 via r9 1: no majority",
+    "get 1 at 0: no majority",
+    "get 1 at 1 via r9 1: no majority",
     "split 0: no majority",
     "freeze r9: no majority",
     "commit r9: no majority",
@@ -61,6 +63,37 @@ test "with no majority, that's the answer before any other" {
     "cut leader r9: no majority",
     "heal 1: ok",
     "get 1: none",
+  ])
+}
+
+test "a server that's cut off never gives an old row, or serves a range that's gone" {
+  expect_answers(3, [
+    "put 70 1: ok",
+    "split 50: r2",
+    "cut 2: ok",
+    "get 70 at 2: unavailable",
+    "freeze r2: ok",
+    "get 70 at 2: unavailable",
+    "commit r2: ok",
+    "put 70 2: ok",
+    "get 70 at 2: unavailable",
+    "get 70 at 2 via r2 2: unavailable",
+    "get 70 at 2 via r9 1: unavailable",
+    "heal 2: ok",
+    "get 70 at 2: 2",
+    "get 70 at 2 via r2 2: refused, now r1 generation 3",
+  ])
+}
+
+test "when the side that's cut off is the majority, only its servers answer a read" {
+  expect_answers(3, [
+    "put 1 1: ok",
+    "cut 0: ok",
+    "put 1 2: ok",
+    "cut 1: ok",
+    "get 1 at 0: 2",
+    "get 1 at 1: 2",
+    "get 1 at 2: unavailable",
   ])
 }
 
