@@ -188,6 +188,17 @@ test "any script gets the model's answers, and leaves its rows on every server" 
   }
 }
 
+test "reads at every server, after every line, leave the run as it would have been" {
+  setup = Setup { seed: each(1, 2, 3), server_count: 3, key_count: 100, loss: each(0, 50) }
+  plain = ["put 70 1", "split 50", "cut 0", "freeze r2", "commit r2", "crash 1", "heal", "get 70"]
+  reads = "get 70 at 0\nget 70 at 1\nget 70 at 2\nget 70 at 2 via r2 2"
+  mixed = plain.map(line => "{line}\n{reads}")
+  actual = run(lines_of(mixed, setup), setup).cluster
+  expected = run(lines_of(plain, setup), setup).cluster
+  expect actual.nodes == expected.nodes and actual.history == expected.history
+  expect actual.now == expected.now and actual.network.sent == expected.network.sent
+}
+
 test "a refused write has no effect, whenever a copy of it arrives" {
   setup = Setup { seed: 1, server_count: 3, key_count: 100, loss: 0 }
   (range, generation) = each(

@@ -30,7 +30,7 @@ pub fn Model.random_line(self, edit rng: Rng) -> Text {
   generation = rng.between(max(1, span.generation - 3), span.generation + 1)
   via: Text = if rng.chance(0.4) { " via {name} {generation}" } else { "" }
   fault = if rng.chance(0.5) { "crash" } else { "cut" }
-  match rng.below(30) {
+  match rng.below(36) {
     0..=4 => "put {key} {rng.below(1000)}{via}"
     5..=7 => "get {key}{via}"
     8 => "delete {key}{via}"
@@ -42,6 +42,7 @@ pub fn Model.random_line(self, edit rng: Rng) -> Text {
     22 => "{fault} leader {name}"
     23..=26 => "heal {server}"
     27 => "heal"
+    28..=33 => "get {key} at {server}{via}"
     else => "show {server}"
   }
 }
@@ -60,6 +61,7 @@ pub fn Model.answer(edit self, line: Str) -> Text? {
     ["cut", server] => @is_cut[number(server)] = true
     _ if not @servers().any(server => @is_in_majority(server)) => return "no majority"
     [_, "leader", name] => if @find(name) is none { return "no such range" }
+    ["get", _, "at", server, ..] if not @is_in_majority(number(server)) => return "unavailable"
     ["split", key] => return @split(number(key))
     ["freeze" | "commit" | "abort", name] => return @merge(words[0], name)
     else => return @request(words)

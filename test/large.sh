@@ -34,12 +34,19 @@ check_script() {
   grep -qxF "  $answer" out || { echo "$*: expected '$answer'"; exit 1; }
 }
 
+# Checks how many of that script's answers match a pattern.
+expect_count() {
+  [ "$(grep -cx "  $2" out)" = "$1" ] || { echo "expected $1 answers like '$2'"; exit 1; }
+}
+
 {
   seq 0 49999 | sed 's/.*/put & &/'
   seq 1000 1000 49000 | sed 's/^/split /'
+  seq 0 49999 | awk '{ print "get " $1 " at " $1 % 5 }'
   echo get 49999
 } > script.txt
 check_script 'get 49999: 49999' --keys 4294967295
+expect_count 50000 'get \([0-9]*\) at [0-4]: \1'
 
 seq 2 5001 | awk '{ print "split 5\nfreeze r" $1 "\ncommit r" $1 }' > script.txt
 check_script 'commit r5001: ok'
@@ -49,5 +56,8 @@ check_script 'commit r5001: ok'
   echo split 50
   seq 0 126 | sed 's/^/crash /'
   printf 'put 70 1\nfreeze r2\ncommit r2\nsplit 60\ncut 200\nheal 0\nget 70\n'
+  seq 0 254 | sed 's/^/get 70 at /'
 } > script.txt
 check_script 'get 70: 1' --servers 255
+expect_count 128 'get 70 at [0-9]*: 1'
+expect_count 127 'get 70 at [0-9]*: unavailable'
