@@ -86,6 +86,7 @@ from 1. A line gets the first answer that applies.
 | `get K` | Reads | `frozen`, the value or `none` |
 | `put K V`, `delete K` | Writes | `frozen`, `ok` |
 | Those, then `via R G` | Sends it from that map, unmended | `no such generation` if R never had G, `refused, now r2 generation 3`, or as above |
+| `get K at S`, and it may end in `via R G` | Reads server S's own replica, whether or not S leads | `unavailable` if S is down or outside the majority, or as for `get` |
 | `split K` | Starts a new range at K | `already split`, `busy` in a merge, the new range's name |
 | `freeze R` | Begins merging R into its left neighbor, and holds R frozen | `no such range`, `no left neighbor`, `busy`, `ok` |
 | `commit R`, `abort R` | Ends that merge | `no such range`, `not frozen`, `ok` |
@@ -120,6 +121,8 @@ all the entries that it lacks each time, so 50,000 writes while one is down can 
 - **A script** sends each request through the network to its range's leader in the majority. Splits
   and merges are orders to that leader, which logs them. Refusals such as `busy` come from the
   committed ranges, and log nothing.
+- **A read at a server** uses no packets and no log. A server can't tell whether its replica is
+  stale, so the script only asks one that's in the majority, which has caught up with every line.
 
 | In src/ | What's there |
 |-|-|
@@ -141,6 +144,8 @@ Of the code that applies a range's log entries:
 - A read gives the range's row, and a write changes just that row. A range never applies a write
   that it remembers applying, and a write adds only itself to that memory. Splits and merges keep
   every row and all of that memory.
+- A read straight from a replica gets the answer that the log would give it in that replica's state:
+  refused for another generation, range or key, `frozen` if the range is, and otherwise the row.
 
 Of a model of one group of any size, whose members run the real Raft code. They campaign, propose,
 crash, compact their logs and join late in any order, and any message may be lost, late or repeated:
@@ -197,12 +202,16 @@ faults and the report.
 
 A script's reading and its answers are only tested too. That includes that they don't depend on the
 seed or the loss, and that a write is never sent without a majority, or for a generation to come.
+It also includes that a read at a server finds the right replica, and that only a server outside the
+majority is `unavailable`. Such a read can't change anything, since its code may only read the
+cluster.
 
 ## What's checked in every run
 An audit checks each applied entry and each accepted reply against a plain table, and at the end
 every server's rows. It looks for gaps and overlaps, old or reused generations, early resumes,
 replicas that disagree, old reads, and lost or repeated writes. In a script it also looks for a
 refused write that takes effect, and the run doesn't end until the last late packet has arrived.
+Each read at a server checks that the server has caught up, and any row that it gives is audited.
 
 The tests run it on generated clusters of 1 to 7 servers under random faults, and show it faulty
 histories that it has to catch. They also plant a forged reply, wrong rows and a different log in a
