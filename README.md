@@ -144,8 +144,8 @@ Of the code that applies a range's log entries:
 - A read gives the range's row, and a write changes just that row. A range never applies a write
   that it remembers applying, and a write adds only itself to that memory. Splits and merges keep
   every row and all of that memory.
-- A read straight from a replica gets the answer that the log would give it in that replica's state:
-  refused for another generation, range or key, `frozen` if the range is, and otherwise the row.
+- A read straight from a replica is refused if it's for another generation, range or key. Otherwise
+  it gets `frozen` if that replica is frozen, or else that replica's row, which may be an old one.
 
 Of a model of one group of any size, whose members run the real Raft code. They campaign, propose,
 crash, compact their logs and join late in any order, and any message may be lost, late or repeated:
@@ -174,10 +174,10 @@ Of the code of each server and client:
   that a majority has reported.
 - A server's restart keeps its map, and every replica's term, vote and log. Each replica starts
   again from its snapshot, as a follower.
-- A replica catches up by applying each committed command once and in order, and a snapshot that it
-  makes holds its state at that index. Making one keeps its vote and its later entries.
-- The planner, given no limit on rows, never chooses to split a range, or to begin, commit or abort
-  a merge. It turns an order only into the kind of entry that was ordered.
+- A replica catches up by applying each committed command after its snapshot, once and in order. A
+  snapshot that it makes holds its state at that index, and it keeps its vote and its later entries.
+- With no limit on rows, as in a script, a leader's planner never chooses to split a range, or to
+  begin, commit or abort a merge. When it's told to do one of those, it plans that step or nothing.
 - A leader logs each request that it's given, unless that very request is waiting in its log.
 - A client's retry is the same operation under the same number, and only an answer that served that
   number finishes it.
@@ -186,7 +186,9 @@ Of the code of each server and client:
 - Learning a descriptor drops only the replicas that the map shows to be gone. A snapshot never
   makes a replica of such a range, or one in place of a replica that's there.
 
-Of the simulation, with a script or without, that a run only succeeds once the cluster has said that it's settled.
+Of the simulation, with a script or without:
+- A run only succeeds once it has passed its final check, that every server has caught up and has
+  the right rows. The check itself is only tested.
 
 ## Where the proofs stop
 **No proof joins the two models to each other, or to a running server.** The code in node.stet that
@@ -195,6 +197,9 @@ from the same state, makes and drops replicas in no other way, shows its map and
 committed states, proposes what the planner chose, and sends the right answers. The group's model
 takes a snapshot's contents as given, and supposes that disks survive and messages aren't forged.
 
+So it isn't proved that the whole cluster never loses a write or gives an old row. The audit, below,
+checks that in every run.
+
 The claims are about calls that return, so that nothing panics is only tested. So is all progress:
 that a leader is elected, that a split or a merge begins when it's due, that lagging servers catch
 up, and that operations and merges finish once a majority is back. So are the options, the simulated
@@ -202,9 +207,11 @@ faults and the report.
 
 A script's reading and its answers are only tested too. That includes that they don't depend on the
 seed or the loss, and that a write is never sent without a majority, or for a generation to come.
-It also includes that a read at a server finds the right replica, and that only a server outside the
-majority is `unavailable`. Such a read can't change anything, since its code may only read the
-cluster.
+A script sends its own requests, so what's proved of clients doesn't cover it.
+
+For `get K at S`, it's only tested that S finds the right replica, and is `unavailable` just when
+it's outside the majority. That its row is the latest is checked on every read, and isn't proved. The
+read can't change anything, since its code may only read the cluster.
 
 ## What's checked in every run
 An audit checks each applied entry and each accepted reply against a plain table, and at the end
