@@ -59,3 +59,42 @@ committed, so nobody is harmed, and it may be the note that should change.
 
 NOTES.md's open question was tried too: a cut-off server answers `get K at S` with `unavailable`, and
 never gave an old row.
+
+## 2027-01-07, at 721ac7a
+A second look at the same code, where the review above didn't go. No wrong answer, lost write, panic
+or false alarm was found. The one new bug is a harmless exit code. The two above are still open.
+
+### What was tried
+- 31,000 scripts of up to 900 lines, against a new model, on 2 to 7 servers with up to 50% loss.
+  Servers missed long runs of splits and merges, and then formed a bare majority with just one that
+  hadn't. Every answer matched, as did the faults in History. In 295,000 `show`s of a server outside
+  the majority, every replica was in a state that its range had once committed.
+- The ticket's two rules, against a build of 8fe564c. 10,000 of those scripts printed the same there
+  without their `at` lines, History included. So did some 3,500 runs without a script.
+- 10,800 random runs, with History replayed to check the report: the ranges, their names, the
+  ancestry's tree and dates, the totals of faults, splits and merges, and each fault's length.
+- 44 runs of scripts on 254 or 255 servers at 50% loss, with a bare majority in which only one or two
+  servers could win an election. None stalled. The longest line measured took about 11,000 ticks of
+  the 50,000 allowed.
+- 1,000 ranges that all merge at once, a million rows in one range, and 20,000 clients at 50% loss.
+- Odd script paths (`-`, empty, a folder, not UTF-8, like an option), repeated options, and a full or
+  closed standard output.
+
+### Bugs
+**1. `tmp/main --help > /dev/full` exits 101.** README.md says 3 if the output couldn't be written,
+and lists no 101. It printed "The program couldn't write its standard output." A run does exit 3.
+
+### For the owner to decide
+- **Is it all right that memory grows with every split and merge of a large table?** This table never
+  has more than 100,000 rows or two ranges:
+
+      { seq 0 99999 | sed 's/.*/put & &/'; seq 2 201 | sed 's/.*/split 50000\nfreeze r&\ncommit r&/'; } > case.txt
+      tmp/main --script case.txt --keys 100000
+
+  The writes alone take 0.24 GB, and with the 200 merges it's 2.9 GB. With 1,000 merges it was stopped
+  at 12 GB, after 23 s. 10,000 rows and 1,000 merges take 1.9 GB. NOTES.md says that nothing limits
+  the work, but README.md only warns of memory for many clients.
+- **Is it all right that restarts are slow on a large table?** The same writes, and then
+  `crash leader r1` and `heal` 1,000 times, took 56 s, against 0.9 s for the writes alone.
+- **Should a second `--script` be refused?** `--script a.txt --script b.txt` runs only b.txt, and
+  exits 0 with "No rule was broken", so someone could think that both had passed.
