@@ -1,3 +1,4 @@
+import sim
 import ./script { Limits }
 import ./stage_model { Model }
 
@@ -245,4 +246,36 @@ test "healing every server is one event for the network, be it by a line or at t
   lines = lines_of(["cut 0", "cut 2", each("heal", "show 0")], setup)
   expect run(lines, setup).cluster.history.map(((_, event)) => event)
     == [:partition([0]), :partition([0, 2]), :heal]
+}
+
+// What a run allocates stands in for its time, and is the same on any machine.
+fn Stage.cost_of(edit self, lines: [Line]) -> Int {
+  sim.bytes_allocated(() => for line in lines { @play(line) })
+}
+
+test "lines cost about the same, whichever minority is missing and however long" (seed: u64) {
+  set_time_limit(120s)
+  var rng = random.new(seed)
+  server_count = rng.between(3, 7)
+  setup = Setup { seed, server_count, key_count: 2000, loss: each(0, 20) }
+  var healthy = Stage(setup)
+  writes = List.filled_by(rng.below(1000), key => "put {key} 1").join("\n")
+  for line in lines_of([writes], setup) { healthy.play(line) }
+
+  var faults = List<Text>(), wounded = copy healthy
+  for _ in 0..rng.between(1, (server_count - 1) / 2) {
+    target: Text = if rng.chance(0.3) { "leader r1" } else { "{rng.below(server_count)}" }
+    faults.push("{if rng.chance(0.5) { "crash" } else { "cut" }} {target}")
+  }
+
+  read_share = rng.float()
+  work = List
+    .filled_by(1000, at => {
+      if rng.chance(read_share) { "get {at}" } else { "put {1000 + at} 1" }
+    })
+    .join("\n")
+
+  expect wounded.cost_of(lines_of([faults.join("\n"), work], setup))
+    < 2 * healthy.cost_of(lines_of([work], setup))
+  wounded.finish()
 }
