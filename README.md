@@ -107,14 +107,15 @@ A script that names no leader prints the same whatever the seed and loss, apart 
 `show` of a server outside the majority. A write that's answered `ok` is never lost, and one that's
 answered otherwise never takes effect.
 
-100,000 writes take about a second, and 1,000 splits about three. A leader sends a missing server
-all the entries that it lacks each time, so 50,000 writes while one is down can take a minute.
+100,000 writes take about a second, even while a minority is missing, and 1,000 splits about three.
 
 ## How it works
 - **A split** is one entry. Each replica that applies it starts a replica of the new right half.
 - **A merge** is begun in the left range's log. The right range freezes through its own log, and the
   left one then logs either a commit, which carries the frozen rows, or an abort. After an abort,
   the left range waits until the right one has been released, so the outcome is never forgotten.
+- **A missing server** is one that has left 16 rounds of a leader's messages unanswered. It's only
+  told where the log ends, until it answers.
 - **A lagging server** catches up by log or snapshot, and asks for a snapshot of any range that it
   hasn't heard of. It drops a replica once it sees a later range own that one's first key.
 - **A client** routes by its own map. An old generation is refused, and the reply mends the map.

@@ -13,6 +13,10 @@ const min_election_ticks = 50
 // Once that has passed, some member stands for election about this often, however many there are.
 const ticks_between_candidates = 8
 
+// A member that answers none of this many rounds of messages is taken to be missing. Even if half
+// of all packets are lost, that seldom happens to one that's there.
+const max_unanswered_rounds = 16
+
 pub type Body<Command, State: Owned> =
   | request_vote(last: Position)
   | vote
@@ -29,7 +33,11 @@ pub data Message<Command, State: Owned> {
 }
 
 // What a leader knows of a member's log. It sends the entries after `assumed`.
-pub data Progress { matched: Index, assumed: Index }
+pub data Progress {
+  matched: Index,
+  assumed: Index,
+  heard_in: Size = 0,  // The round in which the member last answered.
+}
 
 pub type Role =
   | follower(leader: ServerId?)
@@ -49,6 +57,7 @@ pub type Member<Command: Copy, State: Owned> {
   pub readonly role: Role = :follower(none),
   silent_ticks: Size = 0,
   ticks_until_send: Size = 0,
+  round: Size = 0,  // How many times it has sent to all the others, since it last won an election.
 }
   claim if @role is :leader(members) { members.size == @server_count }
 
@@ -79,6 +88,7 @@ pub fn Member.restart(edit self) {
   @role = :follower(none)
   @silent_ticks = 0
   @ticks_until_send = 0
+  @round = 0
 }
 
 pub fn Member.leader(self) -> ServerId? {
@@ -137,11 +147,12 @@ pub fn Member.tick(edit self, edit rng: Rng) -> List<Message<Command, State>> {
   if @ticks_until_send > 0 or @role is :follower(_) { return [] }
 
   @ticks_until_send = heartbeat_ticks
+  @round += 1
   var messages = List<Message<Command, State>>()
   for to in 0..@server_count {
     if to == @id { continue }
     body = if @role is :leader(members) {
-      @entries_after(members[to].assumed)
+      @update_for(members[to])
     } else {
       :request_vote(@log.last())
     }
@@ -194,11 +205,13 @@ fn Member.handle(
       edit member = members[from]
       member.matched = max(member.matched, index)
       member.assumed = max(member.assumed, index)
+      member.heard_in = @round
       @advance_commit()
     }
     :rejected(index) => if edit @role is :leader(members) {
       edit member = members[from]
       member.assumed = max(member.matched, min(member.assumed, index))
+      member.heard_in = @round
     }
   }
 
@@ -221,6 +234,7 @@ fn Member.count_vote(edit self, from: ServerId) {
     voters.add(from)
     if voters.size <= @server_count / 2 { return }
     @role = :leader(List.filled(@server_count, Progress { matched: 0, assumed: @log.last().index }))
+    @round = 0
     @append(none)  // Earlier terms' entries can only be committed along with one of this term.
   }
 }
@@ -257,6 +271,13 @@ fn Member.follow_snapshot(
   if not @log.has(snapshot.last) { @log.rebase(snapshot) }
   @commit = max(@commit, matched)
   :accepted(matched)
+}
+
+// What a missing member lacks keeps growing, so it's only told where the log ends. Once it answers
+// that, it gets all that it lacks.
+fn Member.update_for(self, member: Progress) -> Body<Command, State> {
+  is_missing = @round - member.heard_in > max_unanswered_rounds
+  @entries_after(if is_missing { @log.last().index } else { member.assumed })
 }
 
 // This sends all of the rest, so that a follower only ever commits up to where a leader did. If it

@@ -161,3 +161,21 @@ test "a member that times out asks for votes at once, and one that's told to sta
   group.members[1].campaign()
   expect group.ticks_to_send(1) == heartbeat_ticks
 }
+
+test "a missing member is sent no entries until it answers, and then gets all that it lacks" {
+  var group = Group(3)
+  expect group.elect(0, [1, 2])
+  for command in 0..100 {
+    group.members[0].propose(command)
+    group.exchange(0, [1])
+  }
+
+  if each(false, true) { group.members[0].compact(group.committed(0)) }
+  group.members[0].propose(100)
+  expect group.members[0].tick(edit group.rng).map(message => {
+    if message.body is :append(_, entries, _) { entries.size } else { -1 }
+  }) == [1, 0]
+
+  for _ in 0..4 { group.exchange(0, [2]) }
+  expect group.committed(2) == List.filled_by(101, command => Int(command))
+}
