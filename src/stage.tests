@@ -1,4 +1,5 @@
 import sim
+import ./range
 import ./script { Limits }
 import ./stage_model { Model }
 
@@ -278,4 +279,36 @@ test "lines cost about the same, whichever minority is missing and however long"
   expect wounded.cost_of(lines_of([faults.join("\n"), work], setup))
     < 2 * healthy.cost_of(lines_of([work], setup))
   wounded.finish()
+}
+
+// How many bytes the run holds. A copy shares each snapshot, so those are copied apart.
+fn Stage.memory(self) -> Int {
+  var stages = List<Stage>(), snapshots = List<range.Range>()
+  sim.bytes_allocated(() => {
+    stages.push(self)
+    for node in @cluster.nodes {
+      for _, replica in node.replicas { snapshots.push(replica.member.log.snapshot.state.value) }
+    }
+  })
+}
+
+// Plays the lines, and waits for their last late packet.
+fn Stage.play_out(edit self, text: Str, setup: Setup) {
+  for line in lines_of([text], setup) { @play(line) }
+  for _ in 0..max_repeat_delay_ticks { @tick() }
+}
+
+// Gives every key a row.
+fn Stage.fill(edit self, setup: Setup) {
+  @play_out(List.filled_by(setup.key_count, key => "put {key} {key}").join("\n"), setup)
+}
+
+test "splitting a table and merging it again, many times over, doesn't double the memory" {
+  setup = Setup { seed: 1, server_count: 5, key_count: 1000, loss: 0 }
+  var stage = Stage(setup)
+  stage.fill(setup)
+  before = stage.memory()
+  rounds = List.filled_by(100, at => "split 500\nfreeze r{at + 2}\ncommit r{at + 2}")
+  stage.play_out(rounds.join("\n"), setup)
+  expect stage.memory() < 2 * before
 }
