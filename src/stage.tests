@@ -1,5 +1,6 @@
+import random { Rng }
 import sim
-import ./range
+import ./range { Range }
 import ./script { Limits }
 import ./stage_model { Model }
 
@@ -283,7 +284,7 @@ test "lines cost about the same, whichever minority is missing and however long"
 
 // How many bytes the run holds. A copy shares each snapshot, so those are copied apart.
 fn Stage.memory(self) -> Int {
-  var stages = List<Stage>(), snapshots = List<range.Range>()
+  var stages = List<Stage>(), snapshots = List<Range>()
   sim.bytes_allocated(() => {
     stages.push(self)
     for node in @cluster.nodes {
@@ -311,4 +312,49 @@ test "splitting a table and merging it again, many times over, doesn't double th
   rounds = List.filled_by(100, at => "split 500\nfreeze r{at + 2}\ncommit r{at + 2}")
   stage.play_out(rounds.join("\n"), setup)
   expect stage.memory() < 2 * before
+}
+
+// Splits and merges that each move many rows, with writes between them. A server may be missing.
+fn reshaping_script(setup: Setup, edit rng: Rng) -> Text {
+  var model = Model(setup.key_count, setup.server_count), lines = List<Text>()
+  (merge_share, low_share) = (rng.below(3), rng.below(3))  // Out of 2.
+  for _ in 0..40 {
+    span = copy (model.spans.max_by(span => span.end - span.start) else panic("there's always r1"))
+    key = if rng.below(2) < low_share { span.start + 1 } else { span.end - 1 }
+    var step: List<Text> = ["split {key}", "put {rng.below(setup.key_count)} 1"]
+    if rng.chance(0.1) { step.push(["crash 0", "cut 0", "heal"][rng.below(3)]) }
+    answers = step.map(line => model.answer(line))
+    if answers[0] is some(name) and name != "no majority" and rng.below(2) < merge_share {
+      for verb in ["freeze", "commit"] {
+        step.push("{verb} {name}")
+        _ = model.answer("{verb} {name}")
+      }
+    }
+
+    lines.append(step)
+  }
+
+  lines.join("\n")
+}
+
+fn Stage.growth(edit self, text: Str, setup: Setup) -> Int {
+  before = @memory()
+  @play_out(text, setup)
+  @memory() - before
+}
+
+test "however rows are split off and merged, each server keeps only a few copies" (seed: u64) {
+  set_time_limit(120s)
+  var rng = random.new(seed)
+  setup = Setup { seed, server_count: rng.between(1, 4), key_count: 1000, loss: rng.below(20) }
+  var full = Stage(setup), empty = Stage(setup), copies = List<Range>()
+  full.fill(setup)
+  one_copy = sim.bytes_allocated(() => {
+    copies.push(full.cluster.nodes[0].replicas[full.cluster.whole().id()].range)
+  })
+
+  // The empty table shows what the lines and the ranges cost by themselves.
+  text = reshaping_script(setup, edit rng)
+  expect full.growth(text, setup) - empty.growth(text, setup) < 3 * setup.server_count * one_copy
+  full.finish()
 }
