@@ -1,5 +1,6 @@
 // An observer that sees every entry that any server applies, and every reply that a client accepts.
 // It checks the rules against a plain table of its own, and runs none of the ranges' code.
+import splitmix
 import ./descriptor { Descriptor, Key, Merge, RangeId }
 import ./node { Reply }
 import ./raft_log { Index }
@@ -33,7 +34,17 @@ pub type Change =
 pub data Owner { descriptor: Descriptor, status: Status }
 
 // What the first replica to get to each index did there.
-data SeenLog { last: Index = 0, entries: Map<Index, Applied> = Map() }
+data SeenLog { last: Index = 0, entries: Map<Index, SeenEntry> = Map() }
+
+// An entry is kept for the whole run, so the ranges that a split or a merge moves are taken out of
+// it, and only their outlines are kept.
+data SeenEntry { applied: Applied, moved: List<Outline> }
+
+data Outline { status: Status, rows: Fingerprint, last_writes: Fingerprint }
+
+// Equal maps have the same one. Maps that differ in one value never do, and any others only by a
+// chance of one in 2^64.
+data Fingerprint { size: Size, sum: u64 }
 
 pub type Audit {
   key_count: Key,
@@ -70,7 +81,7 @@ pub fn Audit.observe(edit self, take applied: Applied) -> Change? {
   range = applied.descriptor.id()
   if not @is_new(applied) {
     first = @logs[range].entries.get(applied.index) else fail Violation.replicas_differ
-    if first != applied { fail Violation.replicas_differ }
+    if first != seen_entry(applied) { fail Violation.replicas_differ }
     return none
   }
 
@@ -82,8 +93,34 @@ pub fn Audit.observe(edit self, take applied: Applied) -> Change? {
   change = @follow_shape(applied)
   edit log = @logs.get_or_insert(range, SeenLog {})
   log.last = applied.index
-  log.entries[log.last] = applied
+  log.entries[log.last] = seen_entry(applied)
   change
+}
+
+fn seen_entry(take applied: Applied) -> SeenEntry {
+  var moved = List<Outline>()
+  if edit applied.command is :commit_merge(right) { moved.push(take_outline(edit right)) }
+  if edit applied.effect is :split_off(child) { moved.push(take_outline(edit child)) }
+  SeenEntry { applied, moved }
+}
+
+// Leaves just the range's descriptor.
+fn take_outline(edit range: Range) -> Outline {
+  full = replace(edit range, Range(range.descriptor))
+  Outline {
+    status: full.status,
+    rows: fingerprint(full.rows, value => u64.wrap(value)),
+    last_writes: fingerprint(full.last_writes, sequence => u64(sequence)),
+  }
+}
+
+fn fingerprint<V>(map: Map<Size, V>, bits: fn(V) -> u64) -> Fingerprint {
+  var sum: u64 = 0
+  for key, value in map {
+    sum = sum +% splitmix.mix(splitmix.mix(u64(key)) +% bits(value))
+  }
+
+  Fingerprint { size: map.size, sum }
 }
 
 // A reply that finished an operation has to come from an entry. That entry was committed while the

@@ -1,6 +1,6 @@
 // Each test but the first shows the audit something that a faulty server might do.
 import ./descriptor { whole_table }
-import ./helpers { born_as, put_request, with_rows }
+import ./helpers { after, born_as, put_request, with_rows }
 import ./range { Action, Command, Effect, Operation }
 
 const whole = whole_table(100)
@@ -107,9 +107,54 @@ test "a repeated write, an old read, a lost row and a false reply are caught" {
 
 test "a replica that applies something else at the same index is caught" {
   var audit = after_split()
-  first = audit.logs[whole.id()].entries[1]
+  first = split_giving(Range(merge.right))
   expect audit.observe(first) is none
   expect audit.observe(Applied { ..first, effect: :ignored }) fails :replicas_differ
+}
+
+fn split_giving(child: Range) -> Applied {
+  effect = Effect.split_off(child)
+  Applied { index: 1, command: :split(whole, 50), effect, descriptor: merge.left, status: :active }
+}
+
+fn commit_taking(right: Range) -> Applied {
+  command = Command.commit_merge(right)
+  Applied { index: 3, command, effect: :advanced, descriptor: merge.joined(), status: :active }
+}
+
+// The right range after these writes, each of which is a client, a key and a value.
+fn right_after(writes: [(ClientId, Key, Value)]) -> Range {
+  after(
+    Range(merge.right),
+    writes.map(((client, key, value)) => Command.request(Request {
+      ..put_request(merge.right, key),
+      client,
+      operation: Operation { key, action: :put(value) },
+    })),
+  )
+}
+
+test "a replica that splits off or merges in a range with any difference is caught" {
+  usual = right_after([(1, 60, 0), (2, 70, 1)])
+  reordered = right_after([(2, 70, 1), (1, 60, 0)])
+  different = each(
+    right_after([(1, 60, 0), (2, 70, 2)]),  // Another value.
+    right_after([(1, 60, 1), (2, 70, 0)]),  // The values swapped.
+    right_after([(1, 61, 0), (2, 70, 1)]),  // Another key.
+    right_after([(1, 70, 0), (2, 70, 1)]),  // A row fewer.
+    right_after([(1, 60, 0), (3, 70, 1)]),  // Another client's write remembered.
+    after(usual, [:freeze(merge)]),
+    after(usual, [:release(merge)]),
+  )
+
+  var before_split = Audit(whole), before_commit = after_freeze()
+  for same in [usual, usual, reordered] {
+    _ = before_split.observe(split_giving(same))
+    _ = before_commit.observe(commit_taking(same))
+  }
+
+  expect before_split.observe(split_giving(different)) fails :replicas_differ
+  expect before_commit.observe(commit_taking(different)) fails :replicas_differ
 }
 
 test "a command where another replica had none is caught" {
