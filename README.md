@@ -108,6 +108,7 @@ A script that names no leader prints the same whatever the seed and loss, apart 
 answered otherwise never takes effect.
 
 100,000 writes take about a second, even while a minority is missing, and 1,000 splits about three.
+Those writes take 0.23 GB, and 1,000 splits and merges of half their rows bring that to 0.26 GB.
 
 ## How it works
 - **A split** is one entry. Each replica that applies it starts a replica of the new right half.
@@ -220,6 +221,10 @@ every server's rows. It looks for gaps and overlaps, old or reused generations, 
 replicas that disagree, old reads, and lost or repeated writes. In a script it also looks for a
 refused write that takes effect, and the run doesn't end until the last late packet has arrived.
 Each read at a server checks that the server has caught up, and any row that it gives is audited.
+
+Replicas' entries are compared exactly, except for the rows and the record of writes that a split or
+a merge carries. Those are compared by their sizes and a 64-bit fingerprint, so that they needn't be
+kept.
 
 The tests run it on generated clusters of 1 to 7 servers under random faults, and show it faulty
 histories that it has to catch. They also plant a forged reply, wrong rows and a different log in a

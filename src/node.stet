@@ -103,6 +103,9 @@ pub fn Node.tick(edit self, edit rng: Rng, edit outbox: Outbox) {
     @review_children(range)
     if @plan(range) is some(command) { @replicas[range].member.propose(command) }
     @catch_up(range, edit outbox)
+
+    // A split's entry can go once its child has grown up, and no later entry need ever come.
+    @replicas[range].compact_if_long(@settings.min_log_entries)
   }
 }
 

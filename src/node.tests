@@ -238,3 +238,12 @@ test "with no limit on rows, ranges split and merge only when told, and a merge 
     })
   }
 }
+
+test "a server lets go of the rows that it split off, though no entry follows the split" {
+  var trio = Trio(max_rows: none)
+  for key in [10, 60, 70, 80, 90] { _ = trio.ask(0, whole, key, :put(key)) }
+  trio.tell(:split(60))
+  for node in trio.nodes {
+    expect node.replicas[whole.id()].member.log.snapshot.state.rows.keys() == [10]
+  }
+}

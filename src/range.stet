@@ -235,6 +235,10 @@ fn Range.split(edit self, expected: Descriptor, at: Key) -> Effect {
   var right_rows = @rows
   right_rows.retain((key, _) => key >= at)
   @rows.retain((key, _) => key < at)
+
+  // Each half would otherwise keep room for all of the rows, and so would every copy of it.
+  right_rows.shrink_to_fit()
+  @rows.shrink_to_fit()
   @descriptor = left
   :split_off(Range { descriptor: right, rows: right_rows, last_writes: @last_writes })
 }

@@ -25,6 +25,8 @@ pub type Replica {
   // Ranges that were split from this one, and that a majority may not have heard of yet.
   pub young_children: List<RangeId> = [],
   merging_ticks: Size = 0,
+  // How many rows the entries applied since the snapshot have split off or merged in.
+  moved_rows: Size = 0,
   // Where each client's request was last proposed. It's only a hint, as the entry may be replaced.
   proposed_at: Map<ClientId, Index> = Map(),
 }
@@ -104,6 +106,7 @@ pub fn Replica.catch_up(edit self) -> List<Applied> {
     effect = @range.apply(command)
     if effect is :split_off(child) { @young_children.push(child.descriptor.id()) }
     if effect is :advanced { @merging_ticks = 0 }
+    @moved_rows += rows_moved(command, effect)
     done.push(Applied {
       index: @applied,
       command,
@@ -114,6 +117,11 @@ pub fn Replica.catch_up(edit self) -> List<Applied> {
   }
 
   done
+}
+
+fn rows_moved(command: Command, effect: Effect) -> Size {
+  if command is :commit_merge(right) { return right.rows.size }
+  if effect is :split_off(child) { child.rows.size } else { 0 }
 }
 
 // Whether `done` has each command of the log after `start` and up to `end`, once and in order.
@@ -147,9 +155,11 @@ fn with_applied(take range: Range, command: Command) -> Range? {
   range
 }
 
-// Drops the applied entries once there are enough of them to pay for a snapshot. A split's entry is
-// kept while its child is young: a server that skipped it would get no replica of the child, whose
-// rows might then be on one server alone.
+// Drops the applied entries once there are enough of them to pay for a snapshot. Each row that they
+// moved counts as an entry, since a merge's are in the log, and a split's in the old snapshot.
+//
+// A split's entry is kept while its child is young: a server that skipped it would get no replica
+// of the child, whose rows might then be on one server alone.
 pub fn Replica.compact_if_long(edit self, min_entries: Size) {
   require @applied == @member.commit
 
@@ -165,8 +175,11 @@ pub fn Replica.compact_if_long(edit self, min_entries: Size) {
     or (is_rebased((old @member).log, @member.log.snapshot, @member.log)
       and @member.log.end() == (old @member).log.end())
 
-  is_long = @applied - @member.log.base() > max(min_entries, @range.rows.size)
-  if is_long and @young_children.is_empty() { @member.compact(@range) }
+  is_long = @applied - @member.log.base() + @moved_rows > max(min_entries, @range.rows.size)
+  if is_long and @young_children.is_empty() {
+    @member.compact(@range)
+    @moved_rows = 0
+  }
 }
 
 pub fn Replica.time_merge(edit self) {
@@ -187,4 +200,5 @@ fn Replica.load_snapshot(edit self) {
   @range = @member.log.snapshot.state.value
   @applied = @member.log.base()
   @merging_ticks = 0
+  @moved_rows = 0
 }
