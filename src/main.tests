@@ -384,6 +384,56 @@ test "a script may have tabs and CRLF, and its comments any bytes" with scenario
   })
 }
 
+test "a script's lines may end in a bare carriage return, after a comment too" with scenarios {
+  printed = """
+    Script
+      put 1 1: ok
+      get 1: 1
+
+    Ranges
+      range  keys        generation  rows  split from  absorbed
+      r1     [0, 10000)           1     1  -           -
+
+    Ancestry
+      r1  began as [0, 10000) at line 0  live
+
+    No rule was broken, and every server has the same rows.
+    """
+
+  note = each<List<u8>>(concat(["note"]), [0xe9])
+  with_tool(() => {
+    expect run_script_file(concat(["# ", note, "\rput 1 1\rget 1\r"]), "")
+      == CommandResult { exit_code: 0, stdout: "{printed}\n", stderr: "" }
+  })
+}
+
+test "a script may mix line endings, and the ancestry counts each" with scenarios {
+  printed = """
+    Script
+      put 70 2: ok
+      split 50: r2
+      freeze r2: ok
+      commit r2: ok
+      get 70: 2
+
+    Ranges
+      range  keys      generation  rows  split from  absorbed
+      r1     [0, 100)           3     1  -           r2
+
+    Ancestry
+      r1    began as [0, 100) at line 0       live
+      └─r2  split off as [50, 100) at line 4  merged into r1 at line 8
+
+    No rule was broken, and every server has the same rows.
+    """
+
+  text = "put 70 2\r\n\r# Line 4 splits.\rsplit 50\n\rfreeze r2\r\r\ncommit r2\r\nget 70"
+  with_tool(() => {
+    expect run_script_file(text, "--keys 100")
+      == CommandResult { exit_code: 0, stdout: "{printed}\n", stderr: "" }
+  })
+}
+
 test "a script reads at each server, through a split and a merge" with scenarios {
   printed = """
     Script
@@ -541,6 +591,7 @@ test "a wrong script, or an option that can't go with one, is named and nothing 
     ("put 1 1\nget 1 at 2\nget 1 at 3\n", "--servers 3", "line 3:"),
     ("get 1 at 0\nput 1 1 at 0\n", "", "line 2:"),
     ("get 1 at 0 via r1 1\n\n# The server comes first.\nget 1 via r1 1 at 0\n", "", "line 4:"),
+    ("put 1 1\r\n# note\rput 1\r1\n", "", "line 3:"),
     ("get 1\n", "--script missing.txt", "missing.txt"),
     ("get 1\n", "--crashes 8", "--crashes can't"),
     ("get 1\n", "--partitions=3", "--partitions can't"),
