@@ -89,3 +89,34 @@ test "the first wrong line is named" {
 test "any text is read or refused" (text: Text) {
   _ = parse(text, limits) catch _ { return }
 }
+
+table Ending | text: Str {
+  lf         | "\n"
+  cr         | "\r"
+  cr_lf      | "\r\n"
+}
+
+table Content | text: Str {
+  blank       | ""
+  spaces      | " \t"
+  comment     | "# heal"
+  command     | "heal"
+}
+
+test "every command is read, with its line's number, however each line ends" (
+  lines: List<(Content, Ending)>,
+  last: Content,
+) {
+  var text = each<Text>("", "\u{feff}"), numbers = List<Size>(), number: Size = 1
+  for (content, ending) in lines {
+    // After a carriage return, a line feed is part of the same ending.
+    if content is :blank and ending is :lf and text.ends_with("\r") { continue }
+    if content is :command { numbers.push(number) }
+    text.add(content.text + ending.text)
+    number += 1
+  }
+
+  expect parse(text + "jump", limits) fails BadLine { number, problem: :bad_form }
+  if last is :command { numbers.push(number) }
+  expect parse(text + last.text, limits).map(line => line.number) == numbers
+}
