@@ -100,8 +100,9 @@ A majority is over half of the servers, up and in touch, on either side of a cut
 completely after each line. Without one, every line but `show`, `heal` and a fault by number answers
 `no majority`, and does nothing. At the end, all faults heal and open merges abort.
 
-Blank lines, and those whose first word starts with `#`, are skipped. The whole script is checked
-before any of it runs, and the first wrong line is named.
+A line ends at a line feed, a carriage return, or the two together as CR LF, and a script may mix
+them. Blank lines, and those whose first word starts with `#`, are skipped. The whole script is
+checked before any of it runs, and the first wrong line is named.
 
 A script that names no leader prints the same whatever the seed and loss, apart from History and
 `show` of a server outside the majority. A write that's answered `ok` is never lost, and one that's

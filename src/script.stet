@@ -42,10 +42,11 @@ pub data Limits { key_count: Key, server_count: Size }
 
 const separators = ascii_set(" \t")
 
-// Fails at the first line that's wrong.
+// A line ends at LF, CR or CR LF. This fails at the first line that's wrong.
 pub fn parse(text: Str, limits: Limits) -> List<Line> {
   var lines = List<Line>()
-  for index, line in text.lines() {
+  with_line_feeds = text.replace("\r\n", "\n").replace("\r", "\n")
+  for index, line in with_line_feeds.lines() {
     number = index + 1
     words = line.split_in(separators).filter(word => not word.is_empty())
     if words.is_empty() or words[0].starts_with("#") { continue }

@@ -63,7 +63,7 @@ test "the first wrong line is named" {
     ("split 100", :bad_key),
     ("get -0", :bad_key),
     ("get +1", :bad_key),
-    ("get 1\r2", :bad_key),
+    ("get 1\u{b}2", :bad_key),
     ("delete 18446744073709551617", :bad_key),
     ("put 1 4294967296", :bad_value),
     ("put 1 1_000", :bad_value),
