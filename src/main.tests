@@ -607,6 +607,24 @@ test "a wrong script, or an option that can't go with one, is named and nothing 
   })
 }
 
+test "a second script is refused, even if it's the same file" with scenarios {
+  arguments = each("--script a.txt --script b.txt", "--script=a.txt --seed 2 --script a.txt")
+  with_tool(() => {
+    write_file("a.txt", "put 1 1\n")
+    write_file("b.txt", "get 1\n")
+    refused = run_command(arguments)
+    expect refused.exit_code == 2 and refused.stdout == "" and refused.stderr.contains("--script")
+  })
+}
+
+test "any other option may be repeated, and its last value counts" with scenarios {
+  with_tool(() => {
+    repeated = run_script_file("put 70 1\nget 70\n", "--keys 10 --keys 100")
+    expect repeated.exit_code == 0 and repeated.stdout.contains("get 70: 1\n")
+    expect repeated == run_command("--script case.txt --keys 100")
+  })
+}
+
 fn stall_in_a_script() -> u8 {
   lines = [
     Line { number: 1, text: "crash 0", step: :fault(:crash, 0) },
