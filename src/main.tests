@@ -617,6 +617,36 @@ test "a second script is refused, even if it's the same file" with scenarios {
   })
 }
 
+table Argument | text: Str        | names_script: Bool = false {
+  first        | "--script a.txt" | true
+  first_joined | "--script=a.txt" | true
+  second       | "--script b.txt" | true
+  malformed    | "--script=c.txt" | true
+  missing      | "--script d.txt" | true
+  seed         | "--seed 2"
+  history      | "--history"
+  not_allowed  | "--rows=3"
+}
+
+type Arguments = List<Argument> where it.size <= 4
+
+test "a run only passes if every script that it names has run" (others: Arguments, at: u8)
+    with scenarios {
+  var arguments: List<Argument> = others
+  arguments.insert(at % (others.size + 1), :first)
+  with_tool(() => {
+    write_file("a.txt", "get 1\n")
+    write_file("b.txt", "get 2\n")
+    write_file("c.txt", "jump\n")
+    result = run_command(arguments.map(argument => argument.text).join(" "))
+    if others.any(argument => argument.names_script or argument is :not_allowed) {
+      expect result.exit_code == 2 and result.stdout == "" and result.stderr.contains("--script")
+    } else {
+      expect result.exit_code == 0 and result.stdout.starts_with("Script\n  get 1: none\n")
+    }
+  })
+}
+
 test "any other option may be repeated, and its last value counts" with scenarios {
   with_tool(() => {
     repeated = run_script_file("put 70 1\nget 70\n", "--keys 10 --keys 100")
