@@ -37,7 +37,7 @@ clients on 1,400 ranges take about 4 GB.
 ## Staging a case
 `--script FILE` replaces the random workload and faults. The table starts empty, as r1, its ranges
 split and merge only when told, and merges never time out. Only `--seed`, `--servers`, `--keys`,
-`--loss` and `--history` may go with it. With this in case.txt:
+`--loss` and `--history` may go with it, and a second `--script` is refused. With this in case.txt:
 
 ```
 # The left leader crashes just after the freeze.

@@ -40,9 +40,9 @@ data Options {
 Options is cli.Cli { script as "--script FILE" }
 
 // All that may be given with a script. Reading the command line as this too finds any other option,
-// even one that's given its default.
+// even one that's given its default, and any second script.
 data ScriptOptions {
-  script: Text,
+  script: List<Text>,
   seed: u64?,
   servers: Servers?,
   keys: Amount?,
@@ -119,8 +119,12 @@ fn finish_script(lines: [Line], setup: Setup, wants_history: Bool) -> u8 {
 }
 
 fn run_script(path: Path, options: Options) -> u8 {
-  _ = cli.parse<ScriptOptions>("ranges", Env.args().map(word => word[..])) catch e {
+  given = cli.parse<ScriptOptions>("ranges", Env.args().map(word => word[..])) catch e {
     return cli.report(cli.invalid("ranges", "{e.name} can't be used with --script"))
+  }
+
+  if given.script.size > 1 {
+    return cli.report(cli.invalid("ranges", "--script can only be given once"))
   }
 
   // A comment may be in any encoding.

@@ -592,7 +592,6 @@ test "a wrong script, or an option that can't go with one, is named and nothing 
     ("get 1 at 0\nput 1 1 at 0\n", "", "line 2:"),
     ("get 1 at 0 via r1 1\n\n# The server comes first.\nget 1 via r1 1 at 0\n", "", "line 4:"),
     ("put 1 1\r\n# note\rput 1\r1\n", "", "line 3:"),
-    ("get 1\n", "--script missing.txt", "missing.txt"),
     ("get 1\n", "--crashes 8", "--crashes can't"),
     ("get 1\n", "--partitions=3", "--partitions can't"),
     ("get 1\n", "--clients 4", "--clients can't"),
@@ -604,6 +603,15 @@ test "a wrong script, or an option that can't go with one, is named and nothing 
   with_tool(() => {
     refused = run_script_file(text, options)
     expect refused.exit_code == 2 and refused.stdout == "" and refused.stderr.contains(complaint)
+  })
+}
+
+test "a script that's missing is named, and nothing runs" with scenarios {
+  with_tool(() => {
+    refused = run_command("--script missing.txt")
+    expect refused.exit_code == 2
+      and refused.stdout == ""
+      and refused.stderr.contains("missing.txt")
   })
 }
 
