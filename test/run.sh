@@ -29,7 +29,10 @@ expect_text out 'r1     [0, 10000)'
 expect_exit 2 "$PROGRAM" --servers 0
 expect_text err '--servers must be'
 
-if [ -w /dev/full ]; then expect_exit 3 sh -c '"$PROGRAM" > /dev/full'; fi
+for option in --help -h; do
+  expect_exit 0 "$PROGRAM" "$option"
+  expect_text out 'usage: ranges'
+done
 
 # Small ranges and many faults, so that merges abort and servers fall far behind.
 for seed in $(seq 1 50); do
@@ -46,4 +49,11 @@ expect_text out 'get 70: frozen'
 expect_exit 2 "$PROGRAM" --script cases
 expect_text err 'cases'
 
-if [ -w /dev/full ]; then expect_exit 3 sh -c '"$PROGRAM" --script cases/frozen.txt > /dev/full'; fi
+# Whatever the program prints, it says so if standard output is full or closed.
+for arguments in '' '--script cases/frozen.txt' --help -h '--script cases/frozen.txt --help'; do
+  for output in '> /dev/full' '>&-'; do
+    if [ "$output" = '> /dev/full' ] && [ ! -w /dev/full ]; then continue; fi
+    expect_exit 3 sh -c "\"\$PROGRAM\" $arguments $output"
+    expect_text err 'the output is incomplete'
+  done
+done
