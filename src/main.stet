@@ -100,11 +100,18 @@ fn ending(
   "{history}{summary()}\nNo rule was broken, and every server has the same rows.\n"
 }
 
-fn print(text: Str, cluster: Cluster, violation: Violation?) -> u8 {
-  io.with_stdout(add => add(text)) catch e {
-    return io.report(3, "ranges: the output is incomplete: {e}")
+fn report_lost_output(e: io.Error) -> u8 { io.report(3, "ranges: the output is incomplete: {e}") }
+
+fn print_help(lines: [LogLine]) -> u8 {
+  io.with_stdout(add => for line in lines { add("{line}\n") }) catch e {
+    return report_lost_output(e)
   }
 
+  0
+}
+
+fn print(text: Str, cluster: Cluster, violation: Violation?) -> u8 {
+  io.with_stdout(add => add(text)) catch e { return report_lost_output(e) }
   broken = violation else return 0
   io.report(1, "ranges: at tick {cluster.now}, {broken.message}")
 }
@@ -138,7 +145,11 @@ fn run_script(path: Path, options: Options) -> u8 {
 }
 
 fn main() -> u8 {
-  options = cli.read<Options>("ranges") catch e { return cli.report(e) }
+  // The library would print the help itself, and exit with 101 if that was lost.
+  options = cli.read<Options>("ranges", prints_help: false) catch e {
+    return if e.reason is :help { print_help(e.help) } else { cli.report(e) }
+  }
+
   if options.script is some(file) { return run_script(file.path(), options) }
   finish(simulation.run(options.scenario()), options.history)
 }
