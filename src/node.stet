@@ -103,9 +103,6 @@ pub fn Node.tick(edit self, edit rng: Rng, edit outbox: Outbox) {
     @review_children(range)
     if @plan(range) is some(command) { @replicas[range].member.propose(command) }
     @catch_up(range, edit outbox)
-
-    // A split's entry can go once its child has grown up, and no later entry need ever come.
-    @replicas[range].compact_if_long(@settings.min_log_entries)
   }
 }
 
@@ -179,9 +176,16 @@ fn Node.local_owner(self, key: Key) -> read Range? {
 
 // A child is no longer young once it has committed an entry, which takes a majority.
 fn Node.review_children(edit self, range: RangeId) {
-  @replicas[range].young_children = @replicas[range].young_children.filter(child => {
+  if @replicas[range].young_children.is_empty() { return }
+  young = @replicas[range].young_children.filter(child => {
     @replicas.get(child) is some(replica) and replica.member.commit == 0
   })
+
+  edit parent = @replicas[range]
+  parent.young_children = young
+
+  // The split's entry may go now, and there may never be a later entry to prompt that.
+  if parent.applied == parent.member.commit { parent.compact_if_long(@settings.min_log_entries) }
 }
 
 fn Node.catch_up(edit self, range: RangeId, edit outbox: Outbox) {
