@@ -560,6 +560,52 @@ test "a script reads at a lone server" with scenarios {
   expect_transcript("--servers 1 --keys 10", printed)
 }
 
+test "a server catches up on the writes, splits and merges of a long outage" with scenarios {
+  var writes = List.filled_by(300, key => "  put {key} {key}: ok\n")
+  writes.insert(10, "  crash 2: ok\n")
+  rest = """
+      split 150: r2
+      freeze r2: ok
+      commit r2: ok
+      split 150: r3
+      freeze r3: ok
+      commit r3: ok
+      split 150: r4
+      freeze r4: ok
+      commit r4: ok
+      split 200: r5
+      delete 5: ok
+      put 299 7: ok
+      crash 0: ok
+      get 5: no majority
+      heal 2: ok
+      get 5 at 2: none
+      get 299 at 2: 7
+      get 150 at 2: 150
+      get 299 via r4 6: refused, now r5 generation 8
+      put 250 1: ok
+      crash 1: ok
+      heal 0: ok
+      get 250 at 0: 1
+
+    Ranges
+      range  keys        generation  rows  split from  absorbed
+      r1     [0, 200)             8   199  -           r2 r3 r4
+      r5     [200, 300)           8   100  r1          -
+
+    Ancestry
+      r1    began as [0, 300) at line 0          live
+      ├─r2  split off as [150, 300) at line 302  merged into r1 at line 304
+      ├─r3  split off as [150, 300) at line 305  merged into r1 at line 307
+      ├─r4  split off as [150, 300) at line 308  merged into r1 at line 310
+      └─r5  split off as [200, 300) at line 311  live
+
+    No rule was broken, and every server has the same rows.
+    """
+
+  expect_transcript("--servers 3 --keys 300 --loss 0", "Script\n{writes.join("")}{rest}")
+}
+
 test "a script's history comes after its answers" with scenarios {
   with_tool(() => {
     plain = run_script_file("cut 3\ncut 1\ncut 1\nsplit 5\nheal 3\n", "").stdout.split_text("\n\n")

@@ -100,6 +100,21 @@ test "when the side that's cut off is the majority, only its servers answer a re
   ])
 }
 
+test "a server outside the majority doesn't answer a read, though it has missed nothing" {
+  expect_answers(3, [
+    "put 70 1: ok",
+    "cut 2: ok",
+    "get 70 at 2: unavailable",
+    "get 70 at 2 via r1 1: unavailable",
+    "get 70 at 1: 1",
+    "cut 1: ok",
+    "get 70 at 2: 1",
+    "get 70 at 0: unavailable",
+    "heal: ok",
+    "get 70 at 0: 1",
+  ])
+}
+
 test "a server that's healed outside a majority shows its disk, unless it never stopped" {
   expect_answers(3, [
     "put 1 1: ok",
@@ -151,6 +166,7 @@ test "any script gets the model's answers, and leaves its rows on every server" 
   (server_count, key_count) = (rng.between(1, 6), rng.between(1, 12))
   setup = Setup { seed, server_count, key_count, loss: min(rng.below(8) * 10, 50) }
   var stage = Stage(setup), model = Model(key_count, server_count)
+  var committed = Set.of(model.replicas())
 
   // Short logs make lagging servers catch up by snapshot.
   if rng.chance(0.5) {
@@ -177,10 +193,13 @@ test "any script gets the model's answers, and leaves its rows on every server" 
       for server in struck { _ = model.answer("{fault.name} {server}") }
     }
 
+    committed.extend(model.replicas())
     for server, node in stage.cluster.nodes {
-      if model.is_in_majority(server) {
-        expect report.replica_lines(node, stage.family) == model.replicas()
-      }
+      shown = report.replica_lines(node, stage.family)
+      if model.is_in_majority(server) { expect shown == model.replicas() }
+
+      // The model has no step between an abort and its end, in which the left range is aborting.
+      expect shown.all(replica => committed.has(replica.replace("aborting", "merging")))
     }
   }
 
