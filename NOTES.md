@@ -1,10 +1,7 @@
 # Notes
 
 ## Open questions about the spec
-- Should `get K at S` answer when S is up, but outside the majority? The ticket says `unavailable`
-  "if S can't answer", and names only a server that's down. One that's cut off can't tell whether
-  its replica is old, so its answer could break rules 2, 4 and 9. For now it's `unavailable`, even
-  if it has missed nothing. `show S` still gives its stale rows.
+None.
 
 ## What must always hold
 1. Every key belongs to exactly one committed range, even if that range is briefly frozen.
@@ -24,7 +21,15 @@
    `show` of a server outside the majority.
 10. A script's write that's answered `ok` is never lost. One that's answered otherwise never takes
     effect, however late its packets arrive.
-11. A read at a chosen server changes no row, range or generation.
+11. A read at a chosen server changes no row, range or generation. It's `unavailable` whenever that
+    server is outside the majority, even if it has missed nothing.
+12. A server that returns to the majority catches up completely, however much it missed.
+13. Every run checks that replicas apply the same entries, with the rows that those entries move.
+14. While a minority is missing, a script's time grows in step with its lines: 100,000 writes or
+    reads take under 10 seconds. It may also grow with its ranges times its lines, and a restart's
+    with the table's size. README.md has the measured figures.
+15. Memory doesn't keep growing with the rows that past splits and merges moved: 1,000 rounds on
+    100,000 rows fit in 1 GB.
 
 ## Other rules that a user would notice
 - Keys and values are whole numbers.
@@ -54,8 +59,10 @@
   a script's line that takes that long.
 - A script's numbers are plain digits, with no sign, and may have leading zeros. A generation has no
   upper limit. Any `r` followed by digits is a name, though no range is called `r0` or `r02`.
-- In a script, `heal` only restarts a server that's down. Until it's in a majority again, `show`
-  gives each of its replicas as of that replica's last snapshot, so they may overlap.
+- In a script, `heal` only restarts a server that's down.
+- `show` of a server outside the majority gives each replica in some state that its range once
+  committed. After a restart that needn't be its last snapshot, and the replicas may overlap.
+- `--help` is answered before a second `--script` is refused, as before any other wrong value.
 - `get K at S` takes no ticks and sends no packets, so it doesn't move anything in History.
 - While a script has no majority, no ticks pass, so servers don't catch up with each other.
 - A script's History is in ticks. It leaves out a fault that changed nothing, and after each `cut`

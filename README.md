@@ -10,14 +10,15 @@ crashes, partitions and a lossy network, and then prints the ranges and their an
 ```
 Ranges
   range  keys           generation  rows  split from  absorbed
-  r1     [0, 5634)               4     8  -           r3
-  r2     [5634, 10000)           4     7  r1          r4
+  r1     [0, 3497)               3     3  -           -
+  r3     [3497, 5634)            3     8  r1          -
+  r2     [5634, 10000)           4     4  r1          r4
 
 Ancestry
   r1      began as [0, 10000) at tick 0           live
   ├─r2    split off as [5634, 10000) at tick 198  live
-  │ └─r4  split off as [7054, 10000) at tick 630  merged into r2 at tick 1409
-  └─r3    split off as [3497, 5634) at tick 488   merged into r1 at tick 1429
+  │ └─r4  split off as [7054, 10000) at tick 620  merged into r2 at tick 1157
+  └─r3    split off as [3497, 5634) at tick 465   live
 ```
 
 Totals for the run follow. `--history` adds every fault, split, freeze and abort, and `--help` lists
@@ -27,8 +28,8 @@ and frozen ranges resume:
     tmp/main --max-rows 4 --crashes 40 --loss 25 --history
 
 It exits with 0 if every rule held, 1 if one broke (it then prints the history, and names the rule),
-2 for a wrong option or script, 3 if the output couldn't be written, and 141 if its reader went
-away. The last two say nothing about the rules.
+2 for a wrong option or script, 3 if the output or the help couldn't be written, and 141 if its
+reader went away. The last two say nothing about the rules.
 
 Every group's heartbeats are simulated, so time grows with ranges × ticks: `--rows 10000` makes some
 700 ranges and takes about 30 seconds. Every range remembers each client's last write, so 20,000
@@ -100,6 +101,10 @@ A majority is over half of the servers, up and in touch, on either side of a cut
 completely after each line. Without one, every line but `show`, `heal` and a fault by number answers
 `no majority`, and does nothing. At the end, all faults heal and open merges abort.
 
+A server outside the majority answers `get K at S` with `unavailable`, even if it has missed
+nothing. Its `show` gives each replica in some state that its range once committed. After a restart
+that needn't be its last snapshot, and the replicas may overlap.
+
 A line ends at a line feed, a carriage return, or the two together as CR LF, and a script may mix
 them. Blank lines, and those whose first word starts with `#`, are skipped. The whole script is
 checked before any of it runs, and the first wrong line is named.
@@ -108,8 +113,14 @@ A script that names no leader prints the same whatever the seed and loss, apart 
 `show` of a server outside the majority. A write that's answered `ok` is never lost, and one that's
 answered otherwise never takes effect.
 
-100,000 writes take about a second, even while a minority is missing, and 1,000 splits about three.
-Those writes take 0.23 GB, and 1,000 splits and merges of half their rows bring that to 0.26 GB.
+These were measured on 5 servers, at the default loss:
+- 100,000 writes take about a second and 0.23 GB. With a minority missing, it's about a second too.
+- Memory doesn't grow with the rows that splits and merges move. Splitting off half of those rows
+  and merging them back 1,000 times takes about 35 seconds, and 0.26 GB in all.
+- Time may grow with ranges × lines. 1,000 splits take about 4 seconds, and 100,000 writes after 99
+  splits take about 40.
+- A restart's time may grow with the table's size. `crash leader r1` and `heal`, 1,000 times over,
+  take about 4 seconds on 10,000 rows, and 80 on 100,000.
 
 ## How it works
 - **A split** is one entry. Each replica that applies it starts a replica of the new right half.
@@ -237,3 +248,9 @@ dropped only when their range is gone, and for good.
 
 Generated scripts run on 1 to 6 servers, with up to 50% loss. After every line, its answer and the
 replicas of each server in the majority have to match a plain model that has no logs or network.
+Every other replica has to be in a state that the model's range has had.
+
+Time and memory are only tested. Generated scripts have to allocate less than twice as much through
+an outage as without one, and leave only a few copies of the rows after any splits and merges.
+test/outage.sh runs outages of 100,000 lines. slow/memory.sh, which the gate leaves out, measures
+1,000 splits and merges of 100,000 rows.
