@@ -236,7 +236,7 @@ fn Range.split(edit self, expected: Descriptor, at: Key) -> Effect {
   right_rows.retain((key, _) => key >= at)
   @rows.retain((key, _) => key < at)
 
-  // Each half would otherwise keep room for all of the rows, and so would every copy of it.
+  // Each half would otherwise keep room for all of the rows.
   right_rows.shrink_to_fit()
   @rows.shrink_to_fit()
   @descriptor = left

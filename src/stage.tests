@@ -301,7 +301,8 @@ test "lines cost about the same, whichever minority is missing and however long"
   wounded.finish()
 }
 
-// How many bytes the run holds. A copy shares each snapshot, so those are copied apart.
+// How many bytes the run holds. A copy shares each snapshot, so those are copied apart. It leaves
+// out spare room, which only slow/memory.sh sees.
 fn Stage.memory(self) -> Int {
   var stages = List<Stage>(), snapshots = List<Range>()
   sim.bytes_allocated(() => {
