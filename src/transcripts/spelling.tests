@@ -1,0 +1,85 @@
+// All that the command prints for scripts that are written in odd ways.
+import server/scenarios { CommandResult }
+import ../main { run_script_file, with_tool }
+
+test "a script may have tabs and CRLF, and its comments any bytes" with scenarios {
+  printed = """
+    Script
+      put 9999 4294967295: ok
+      split 9999: r2
+      cut leader r2: ok
+      get 9999: 4294967295
+
+    Ranges
+      range  keys           generation  rows  split from  absorbed
+      r1     [0, 9999)               2     0  -           -
+      r2     [9999, 10000)           2     1  r1          -
+
+    Ancestry
+      r1    began as [0, 10000) at line 0         live
+      └─r2  split off as [9999, 10000) at line 4  live
+
+    No rule was broken, and every server has the same rows.
+    """
+
+  note = each<List<u8>>(concat(["a note"]), [0xe9, 0xff])
+  text = concat([
+    "\t put  9999\t4294967295 \r\n  # ",
+    note,
+    "\r\n\r\nsplit 9999\r\ncut leader r2\r\nget 9999",
+  ])
+  with_tool(() => {
+    expect run_script_file(text, "")
+      == CommandResult { exit_code: 0, stdout: "{printed}\n", stderr: "" }
+  })
+}
+
+test "a script's lines may end in a bare carriage return, after a comment too" with scenarios {
+  printed = """
+    Script
+      put 1 1: ok
+      get 1: 1
+
+    Ranges
+      range  keys        generation  rows  split from  absorbed
+      r1     [0, 10000)           1     1  -           -
+
+    Ancestry
+      r1  began as [0, 10000) at line 0  live
+
+    No rule was broken, and every server has the same rows.
+    """
+
+  note = each<List<u8>>(concat(["note"]), [0xe9])
+  with_tool(() => {
+    expect run_script_file(concat(["# ", note, "\rput 1 1\rget 1\r"]), "")
+      == CommandResult { exit_code: 0, stdout: "{printed}\n", stderr: "" }
+  })
+}
+
+test "a script may mix line endings, and the ancestry counts each" with scenarios {
+  printed = """
+    Script
+      put 70 2: ok
+      split 50: r2
+      freeze r2: ok
+      commit r2: ok
+      get 70: 2
+
+    Ranges
+      range  keys      generation  rows  split from  absorbed
+      r1     [0, 100)           3     1  -           r2
+
+    Ancestry
+      r1    began as [0, 100) at line 0       live
+      └─r2  split off as [50, 100) at line 4  merged into r1 at line 8
+
+    No rule was broken, and every server has the same rows.
+    """
+
+  text = "put 70 2\r\n\r# Line 4 splits.\rsplit 50\n\rfreeze r2\r\r\ncommit r2\r\nget 70"
+  with_tool(() => {
+    expect run_script_file(text, "--keys 100")
+      == CommandResult { exit_code: 0, stdout: "{printed}\n", stderr: "" }
+  })
+}
