@@ -8,17 +8,10 @@ pub fn run_script_file(text: [u8], options: Str) -> CommandResult {
   run_command("--script case.txt {options}")
 }
 
-// The script is the lines of its own output, without their answers. `skipped` is those that it
-// doesn't print, by number.
-pub fn expect_transcript(options: Str, printed: Str, skipped: [(Size, Str)] = []) {
-  var lines = printed.cut_text("\n\n").0.lines().filter_map(line => {
-    (command, answer) = line.cut(':')
-    if answer is none { none } else { command.trim() }
-  })
-
-  for (number, text) in skipped { lines.insert(number - 1, text) }
+// Expects the script to succeed, and to print just these lines.
+pub fn expect_transcript(script: [u8], options: Str, printed: Str) {
   with_tool(() => {
-    expect run_script_file(lines.join("\n") + "\n", options)
+    expect run_script_file(script, options)
       == CommandResult { exit_code: 0, stdout: "{printed}\n", stderr: "" }
   })
 }

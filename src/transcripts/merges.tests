@@ -3,6 +3,23 @@ import server/scenarios
 import ../main { expect_transcript }
 
 test "a script crashes the left leader just after a freeze" with scenarios {
+  script = """
+    # The left leader crashes just after the freeze.
+    put 10 1
+    put 70 2
+    split 50
+
+    freeze r2
+    crash leader r1
+    get 70
+    put 70 3
+    put 20 4
+    commit r2
+    get 70
+    heal
+    show 0
+    """
+
   printed = """
     Script
       put 10 1: ok
@@ -30,13 +47,36 @@ test "a script crashes the left leader just after a freeze" with scenarios {
     No rule was broken, and every server has the same rows.
     """
 
-  expect_transcript("--keys 100", printed, [
-    (1, "# The left leader crashes just after the freeze."),
-    (5, ""),
-  ])
+  expect_transcript(script, "--keys 100", printed)
 }
 
 test "a script sends requests from old maps" with scenarios {
+  script = """
+    put 70 1 via r1 1
+    split 50
+    put 70 2 via r1 1
+    get 10 via r1 1
+    get 70 via r1 2
+    put 70 3 via r2 3
+    get 70 via r2 1
+    get 70 via r9 1
+    freeze r2
+    delete 70 via r2 2
+    get 70 via r1 1
+    abort r2
+    get 70 via r2 2
+    get 70 via r2 3
+    split 80
+    freeze r2
+    commit r2
+    get 70 via r2 4
+    get 70 via r1 4
+    get 70 via r1 5
+    delete 70
+    delete 70
+    get 70
+    """
+
   printed = """
     Script
       put 70 1 via r1 1: ok
@@ -76,10 +116,33 @@ test "a script sends requests from old maps" with scenarios {
     No rule was broken, and every server has the same rows.
     """
 
-  expect_transcript("--servers 3 --keys 100 --loss 50 --seed 7", printed)
+  expect_transcript(script, "--servers 3 --keys 100 --loss 50 --seed 7", printed)
 }
 
 test "a script shows a stale server, and waits for a majority" with scenarios {
+  script = """
+    put 60 6
+    put 5 1
+    split 50
+    freeze r2
+    cut 2
+    commit r2
+    put 60 7
+    split 30
+    put 40 4
+    show 2
+    show 0
+    crash 0
+    get 60
+    put 60 8
+    split 0
+    crash leader r1
+    show 0
+    heal 2
+    show 2
+    get 60
+    """
+
   printed = """
     Script
       put 60 6: ok
@@ -122,10 +185,37 @@ test "a script shows a stale server, and waits for a majority" with scenarios {
     No rule was broken, and every server has the same rows.
     """
 
-  expect_transcript("--servers 3 --keys 100 --loss 25", printed)
+  expect_transcript(script, "--servers 3 --keys 100 --loss 25", printed)
 }
 
 test "a script's splits and merges are refused in the order given" with scenarios {
+  script = """
+    split 0
+    split 20
+    split 40
+    split 60
+    split 40
+    freeze r1
+    freeze r5
+    commit r2
+    freeze r3
+    freeze r3
+    freeze r2
+    freeze r4
+    split 30
+    split 50
+    split 40
+    split 10
+    commit r2
+    abort r2
+    commit r3
+    abort r3
+    cut leader r3
+    freeze r4
+    freeze r5
+    show 0
+    """
+
   printed = """
     Script
       split 0: already split
@@ -174,10 +264,34 @@ test "a script's splits and merges are refused in the order given" with scenario
     No rule was broken, and every server has the same rows.
     """
 
-  expect_transcript("--servers 1 --keys 100", printed)
+  expect_transcript(script, "--servers 1 --keys 100", printed)
 }
 
 test "a script's majority may be the side that's cut off" with scenarios {
+  script = """
+    put 1 1
+    put 9 9
+    split 5
+    freeze r2
+    crash 0
+    crash 1
+    crash 1
+    commit r2
+    crash 2
+    crash 3
+    heal
+    show 3
+    cut 0
+    cut 1
+    abort r2
+    cut 2
+    abort r2
+    put 9 10
+    show 0
+    crash 2
+    delete 9
+    """
+
   printed = """
     Script
       put 1 1: ok
@@ -218,13 +332,42 @@ test "a script's majority may be the side that's cut off" with scenarios {
     No rule was broken, and every server has the same rows.
     """
 
-  expect_transcript("--servers 4 --keys 10 --loss 0", printed)
+  expect_transcript(script, "--servers 4 --keys 10 --loss 0", printed)
 }
 
 test "a server catches up on the writes, splits and merges of a long outage" with scenarios {
-  var writes = List.filled_by(300, key => "  put {key} {key}: ok\n")
-  writes.insert(10, "  crash 2: ok\n")
-  rest = """
+  var writes = List.filled_by(300, key => "put {key} {key}")
+  writes.insert(10, "crash 2")
+  script = """
+    {writes.join("\n")}
+    split 150
+    freeze r2
+    commit r2
+    split 150
+    freeze r3
+    commit r3
+    split 150
+    freeze r4
+    commit r4
+    split 200
+    delete 5
+    put 299 7
+    crash 0
+    get 5
+    heal 2
+    get 5 at 2
+    get 299 at 2
+    get 150 at 2
+    get 299 via r4 6
+    put 250 1
+    crash 1
+    heal 0
+    get 250 at 0
+    """
+
+  printed = """
+    Script
+    {writes.map(line => "  {line}: ok").join("\n")}
       split 150: r2
       freeze r2: ok
       commit r2: ok
@@ -264,5 +407,5 @@ test "a server catches up on the writes, splits and merges of a long outage" wit
     No rule was broken, and every server has the same rows.
     """
 
-  expect_transcript("--servers 3 --keys 300 --loss 0", "Script\n{writes.join("")}{rest}")
+  expect_transcript(script, "--servers 3 --keys 300 --loss 0", printed)
 }

@@ -3,6 +3,26 @@ import server/scenarios
 import ../main { expect_transcript }
 
 test "a script reads at each server, through a split and a merge" with scenarios {
+  script = """
+    get 70 at 0
+    put 70 1
+    get 70 at 0
+    get 70 at 1
+    get 70 at 2
+    split 50
+    put 70 2
+    get 70 at 2
+    get 10 at 1
+    freeze r2
+    put 10 3
+    get 70 at 1
+    get 10 at 1
+    commit r2
+    get 70 at 0
+    delete 70
+    get 70 at 2
+    """
+
   printed = """
     Script
       get 70 at 0: none
@@ -34,10 +54,29 @@ test "a script reads at each server, through a split and a merge" with scenarios
     No rule was broken, and every server has the same rows.
     """
 
-  expect_transcript("--servers 3 --keys 100", printed)
+  expect_transcript(script, "--servers 3 --keys 100", printed)
 }
 
 test "a script reads at a server from old maps" with scenarios {
+  script = """
+    put 70 1
+    split 50
+    get 70 at 4 via r2 2
+    get 70 at 4 via r1 1
+    get 70 at 3 via r1 2
+    get 70 at 3 via r2 3
+    freeze r2
+    get 70 at 2 via r2 2
+    get 70 at 2 via r1 1
+    abort r2
+    get 70 at 1 via r2 2
+    get 70 at 1 via r2 3
+    freeze r2
+    commit r2
+    get 70 at 0 via r2 3
+    get 70 at 0 via r1 4
+    """
+
   printed = """
     Script
       put 70 1: ok
@@ -68,10 +107,29 @@ test "a script reads at a server from old maps" with scenarios {
     No rule was broken, and every server has the same rows.
     """
 
-  expect_transcript("--keys 100 --loss 50 --seed 9", printed)
+  expect_transcript(script, "--keys 100 --loss 50 --seed 9", printed)
 }
 
 test "a script reads at a server that's down, and again once it's healed" with scenarios {
+  script = """
+    put 60 6
+    split 50
+    crash 2
+    get 60 at 2
+    get 60 at 2 via r9 1
+    freeze r2
+    get 60 at 2
+    commit r2
+    put 60 7
+    get 60 at 0
+    crash 0
+    get 60 at 0
+    get 60 via r1 3
+    heal 2
+    get 60 at 2
+    get 60 at 0
+    """
+
   printed = """
     Script
       put 60 6: ok
@@ -102,10 +160,19 @@ test "a script reads at a server that's down, and again once it's healed" with s
     No rule was broken, and every server has the same rows.
     """
 
-  expect_transcript("--servers 3 --keys 100 --loss 25", printed)
+  expect_transcript(script, "--servers 3 --keys 100 --loss 25", printed)
 }
 
 test "a script reads at a lone server" with scenarios {
+  script = """
+    put 9 4294967295
+    get 9 at 0
+    crash 0
+    get 9 at 0
+    heal 0
+    get 9 at 0 via r1 1
+    """
+
   printed = """
     Script
       put 9 4294967295: ok
@@ -125,5 +192,5 @@ test "a script reads at a lone server" with scenarios {
     No rule was broken, and every server has the same rows.
     """
 
-  expect_transcript("--servers 1 --keys 10", printed)
+  expect_transcript(script, "--servers 1 --keys 10", printed)
 }

@@ -1,6 +1,6 @@
 // All that the command prints for scripts that are written in odd ways.
-import server/scenarios { CommandResult }
-import ../main { run_script_file, with_tool }
+import server/scenarios
+import ../main { expect_transcript }
 
 test "a script may have tabs and CRLF, and its comments any bytes" with scenarios {
   printed = """
@@ -23,15 +23,12 @@ test "a script may have tabs and CRLF, and its comments any bytes" with scenario
     """
 
   note = each<List<u8>>(concat(["a note"]), [0xe9, 0xff])
-  text = concat([
+  script = concat([
     "\t put  9999\t4294967295 \r\n  # ",
     note,
     "\r\n\r\nsplit 9999\r\ncut leader r2\r\nget 9999",
   ])
-  with_tool(() => {
-    expect run_script_file(text, "")
-      == CommandResult { exit_code: 0, stdout: "{printed}\n", stderr: "" }
-  })
+  expect_transcript(script, "", printed)
 }
 
 test "a script's lines may end in a bare carriage return, after a comment too" with scenarios {
@@ -51,10 +48,7 @@ test "a script's lines may end in a bare carriage return, after a comment too" w
     """
 
   note = each<List<u8>>(concat(["note"]), [0xe9])
-  with_tool(() => {
-    expect run_script_file(concat(["# ", note, "\rput 1 1\rget 1\r"]), "")
-      == CommandResult { exit_code: 0, stdout: "{printed}\n", stderr: "" }
-  })
+  expect_transcript(concat(["# ", note, "\rput 1 1\rget 1\r"]), "", printed)
 }
 
 test "a script may mix line endings, and the ancestry counts each" with scenarios {
@@ -77,9 +71,6 @@ test "a script may mix line endings, and the ancestry counts each" with scenario
     No rule was broken, and every server has the same rows.
     """
 
-  text = "put 70 2\r\n\r# Line 4 splits.\rsplit 50\n\rfreeze r2\r\r\ncommit r2\r\nget 70"
-  with_tool(() => {
-    expect run_script_file(text, "--keys 100")
-      == CommandResult { exit_code: 0, stdout: "{printed}\n", stderr: "" }
-  })
+  script = "put 70 2\r\n\r# Line 4 splits.\rsplit 50\n\rfreeze r2\r\r\ncommit r2\r\nget 70"
+  expect_transcript(script, "--keys 100", printed)
 }
