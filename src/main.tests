@@ -8,12 +8,13 @@ pub fn run_script_file(text: [u8], options: Str) -> CommandResult {
   run_command("--script case.txt {options}")
 }
 
-// Expects the script to succeed, and to print just these lines.
+// A run that succeeds, and prints just these lines.
+pub fn success(printed: Str) -> CommandResult {
+  CommandResult { exit_code: 0, stdout: "{printed}\n", stderr: "" }
+}
+
 pub fn expect_transcript(script: [u8], options: Str, printed: Str) {
-  with_tool(() => {
-    expect run_script_file(script, options)
-      == CommandResult { exit_code: 0, stdout: "{printed}\n", stderr: "" }
-  })
+  with_tool(() => { expect run_script_file(script, options) == success(printed) })
 }
 
 // What the command should print for a scenario.
@@ -129,6 +130,7 @@ test "a wrong script, or an option that can't go with one, is named and nothing 
     ("get 1 at 0\nput 1 1 at 0\n", "", "line 2:"),
     ("get 1 at 0 via r1 1\n\n# The server comes first.\nget 1 via r1 1 at 0\n", "", "line 4:"),
     ("put 1 1\r\n# note\rput 1\r1\n", "", "line 3:"),
+    ("put 1 4294967295\nput 1 4294967296\n", "", "line 2: a value"),
     ("get 1\n", "--crashes 8", "--crashes can't"),
     ("get 1\n", "--partitions=3", "--partitions can't"),
     ("get 1\n", "--clients 4", "--clients can't"),
