@@ -2,39 +2,12 @@
 // of the table.
 import cli
 import io
-import ./audit { Violation }
-import ./cluster { Cluster }
 import ./options { Options }
+import ./outcome { Outcome }
 import ./report
-import ./script { Line }
-import ./simulation { Outcome }
-import ./stage { Setup }
-
-fn output(outcome: Outcome, wants_history: Bool) -> Text {
-  Outcome { cluster, violation } = outcome
-  ending(cluster, violation, wants_history, () => report.summary(cluster))
-}
-
-fn script_output(lines: [Line], outcome: stage.Outcome, wants_history: Bool) -> Text {
-  stage.Outcome { answers, family, cluster, violation } = outcome
-  var text = "Script\n"
-  for at, answer in answers { text.add("  {lines[at].text}: {answer}\n") }
-  text
-    + "\n"
-    + ending(cluster, violation, wants_history, () => report.ranges_and_ancestry(cluster, family))
-}
-
-// After a broken rule there's no settled table to show, and the history is what explains it.
-fn ending(
-  cluster: Cluster,
-  violation: Violation?,
-  wants_history: Bool,
-  summary: fn() -> Text,
-) -> Text {
-  if violation is not none { return report.timeline(cluster) }
-  history: Text = if wants_history { "{report.timeline(cluster)}\n" } else { "" }
-  "{history}{summary()}\nNo rule was broken, and every server has the same rows.\n"
-}
+import ./script
+import ./simulation
+import ./stage
 
 fn report_lost_output(e: io.Error) -> u8 { io.report(3, "ranges: the output is incomplete: {e}") }
 
@@ -46,19 +19,11 @@ fn print_help(lines: [LogLine]) -> u8 {
   0
 }
 
-fn print(text: Str, cluster: Cluster, violation: Violation?) -> u8 {
-  io.with_stdout(add => add(text)) catch e { return report_lost_output(e) }
-  broken = violation else return 0
-  io.report(1, "ranges: at tick {cluster.now}, {broken.message}")
-}
-
 fn finish(outcome: Outcome, wants_history: Bool) -> u8 {
-  print(output(outcome, wants_history), outcome.cluster, outcome.violation)
-}
-
-fn finish_script(lines: [Line], setup: Setup, wants_history: Bool) -> u8 {
-  outcome = stage.run(lines, setup)
-  print(script_output(lines, outcome, wants_history), outcome.cluster, outcome.violation)
+  text = report.text(outcome, wants_history)
+  io.with_stdout(add => add(text)) catch e { return report_lost_output(e) }
+  broken = outcome.violation else return 0
+  io.report(1, "ranges: at tick {outcome.cluster.now}, {broken.message}")
 }
 
 fn run_script(path: Path, options: Options) -> u8 {
@@ -68,7 +33,7 @@ fn run_script(path: Path, options: Options) -> u8 {
     return io.report(2, "ranges: line {bad.number}: {bad.problem.message}")
   }
 
-  finish_script(lines, options.setup(), options.history)
+  finish(stage.run(lines, options.setup()), options.history)
 }
 
 fn main() -> u8 {

@@ -1,7 +1,9 @@
 // These tests run the real main on a simulated machine. They try how a run ends, and the tests in
 // options.tests and transcripts/ share their helpers.
 import server/scenarios { CommandResult, run_command, start_command, write_file }
+import ./script { Line }
 import ./simulation { Scenario }
+import ./stage { Setup }
 
 pub fn with_tool(scene: fn()) { scenarios.run(main, autostart: false, scene) }
 
@@ -26,12 +28,12 @@ pub fn expect_refusal(result: CommandResult, complaint: Str) {
 
 // What the command should print for a scenario.
 pub fn printed_for(scenario: Scenario) -> CommandResult {
-  CommandResult { exit_code: 0, stdout: output(simulation.run(scenario), false), stderr: "" }
+  CommandResult { exit_code: 0, stdout: report.text(simulation.run(scenario), false), stderr: "" }
 }
 
 fn finish_badly() -> u8 {
   scenario = Options { keep: none, history: false, rows: 0, crashes: 0, partitions: 0 }.scenario()
-  finish(Outcome { cluster: simulation.run(scenario).cluster, violation: :stale_served }, false)
+  finish(Outcome { ..simulation.run(scenario), violation: :stale_served }, false)
 }
 
 test "a broken rule is reported with the history, and exit code 1" with scenarios {
@@ -70,12 +72,12 @@ test "a script that's missing is named, and nothing runs" with scenarios {
 }
 
 fn stall_in_a_script() -> u8 {
-  lines = [
+  lines: List<Line> = [
     Line { number: 1, text: "crash 0", step: :fault(:crash, 0) },
     Line { number: 2, text: "split 5", step: :split(5) },
   ]
 
-  finish_script(lines, Setup { seed: 1, server_count: 15, key_count: 10, loss: 100 }, false)
+  finish(stage.run(lines, Setup { seed: 1, server_count: 15, key_count: 10, loss: 100 }), false)
 }
 
 test "a script that breaks a rule prints its answers so far, and then the history" with scenarios {

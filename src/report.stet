@@ -4,6 +4,7 @@ import ./audit { Change }
 import ./cluster { Cluster, Event }
 import ./descriptor { Descriptor, RangeId }
 import ./node { Node }
+import ./outcome { Outcome, Transcript }
 
 // All that happened to one range. Its name is its place in the order of births.
 data Life {
@@ -60,14 +61,29 @@ fn table_text(rows: [List<Text>], alignments: [unicode.Align]) -> Text {
   unicode.format_table(rows, alignments).lines().map(line => "  {line}\n").join("")
 }
 
-// The ranges of a cluster that has settled, with their ancestry, and totals for the run.
-pub fn summary(cluster: Cluster) -> Text {
-  family = Family(cluster.whole(), cluster.history)
-  "{ranges_and_ancestry(cluster, family)}\nTotals\n{totals_text(cluster)}"
+// All that a run prints, with a blank line between its sections.
+pub fn text(outcome: Outcome, wants_history: Bool) -> Text {
+  Outcome { cluster, transcript, violation } = outcome
+  var sections = List<Text>()
+  if transcript is some(script) { sections.push(script_section(script)) }
+
+  // After a broken rule there's no settled table to show, and the history is what explains it.
+  if wants_history or violation is not none { sections.push("History\n{history_text(cluster)}") }
+  if violation is none {
+    family = transcript?.family else Family(cluster.whole(), cluster.history)
+    sections.push("Ranges\n{ranges_text(cluster, family)}")
+    sections.push("Ancestry\n{table_text(family.tree(), [])}")
+    if transcript is none { sections.push("Totals\n{totals_text(cluster)}") }
+    sections.push("No rule was broken, and every server has the same rows.\n")
+  }
+
+  sections.join("\n")
 }
 
-pub fn ranges_and_ancestry(cluster: Cluster, family: Family) -> Text {
-  "Ranges\n{ranges_text(cluster, family)}\nAncestry\n{table_text(family.tree(), [])}"
+fn script_section(script: Transcript) -> Text {
+  var section = "Script\n"
+  for at, answer in script.answers { section.add("  {script.lines[at].text}: {answer}\n") }
+  section
 }
 
 // A line for each of a server's own replicas, by first key.
@@ -166,11 +182,11 @@ fn totals_text(cluster: Cluster) -> Text {
 }
 
 // Every fault and every change of shape, in order.
-pub fn timeline(cluster: Cluster) -> Text {
+fn history_text(cluster: Cluster) -> Text {
   family = Family(cluster.whole(), cluster.history)
   var rows = List<List<Text>>()
   for (tick, event) in cluster.history { rows.push(["{tick}", family.event_text(event)]) }
-  "History\n{table_text(rows, [:right])}"
+  table_text(rows, [:right])
 }
 
 fn Family.event_text(self, event: Event) -> Text {

@@ -5,6 +5,7 @@ import ./audit { Violation }
 import ./cluster { Cluster, Tick }
 import ./network { Percent }
 import ./node { Settings }
+import ./outcome { Outcome }
 import ./planner { MaxRows }
 import ./raft { ServerId }
 import ./workload { Goal, Workload }
@@ -26,9 +27,6 @@ pub data Scenario {
   loss: Percent,
 } where server_count > 0, client_count > 0
 
-// The cluster as the run left it, and the broken rule that ended the run, if one did.
-pub data Outcome { cluster: Cluster, violation: Violation? }
-
 type Simulation {
   cluster: Cluster,
   workload: Workload,
@@ -42,9 +40,9 @@ type Simulation {
 }
 
 pub fn run(scenario: Scenario) -> Outcome {
-  var simulation = Simulation(scenario)
-  simulation.run() catch violation { return Outcome { cluster: simulation.cluster, violation } }
-  Outcome { cluster: simulation.cluster, violation: none }
+  var simulation = Simulation(scenario), violation: Violation? = none
+  simulation.run() catch broken { violation = broken }
+  Outcome { cluster: take simulation.cluster, transcript: none, violation }
 }
 
 fn Simulation.new(scenario: Scenario) -> Simulation {

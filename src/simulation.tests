@@ -32,7 +32,7 @@ test "any scenario ends with every rule kept, its rows on every server, and each
     loss: rng.between(0, 50),
   }
 
-  Outcome { cluster, violation } = run(scenario)
+  Outcome { cluster, violation, .. } = run(scenario)
   expect violation is none
   for node in cluster.nodes {
     expect node.replicas.map((_, replica) => replica.range.rows.size).sum()
@@ -52,7 +52,7 @@ test "any scenario ends with every rule kept, its rows on every server, and each
 
 test "a stormy run reaches the hard cases" {
   goal = Goal { ..stormy.goal, rounds: 12 }
-  Outcome { cluster, violation } = run(Scenario { ..stormy, goal, crashes: 80, partitions: 40 })
+  Outcome { cluster, violation, .. } = run(Scenario { ..stormy, goal, crashes: 80, partitions: 40 })
   expect violation is none
   expect cluster.history.any(((_, event)) => event is :change(:merged(_, _)))
   expect cluster.history.any(((_, event)) => event is :change(:resumed(_)))
@@ -114,7 +114,7 @@ test "a long run isn't taken for a stalled one, while it serves operations or be
   set_time_limit(120s)
   (rounds, peak_rows, crashes) = each((6000, 1, 0), (1, 0, 400))
   goal = Goal { key_count: 1, peak_rows, kept_rows: 0, rounds }
-  Outcome { cluster, violation } =
+  Outcome { cluster, violation, .. } =
     run(Scenario { ..stormy, server_count: 1, client_count: 1, goal, crashes, loss: 0 })
 
   expect violation is none and cluster.now > 50_000

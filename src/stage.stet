@@ -6,6 +6,7 @@ import ./cluster { Cluster, Tick }
 import ./descriptor { Descriptor, Generation, Key, RangeId }
 import ./network { Percent, max_repeat_delay_ticks }
 import ./node { Reply, Settings }
+import ./outcome { Outcome, Transcript }
 import ./planner { Order }
 import ./raft { ServerId }
 import ./range { Operation, Request, Sequence }
@@ -17,9 +18,6 @@ const reply_timeout_ticks = 30
 
 pub data Setup { seed: u64, server_count: Size, key_count: Key, loss: Percent }
 
-// `answers` has one for each line, up to where a broken rule ended the run.
-pub data Outcome { answers: List<Text>, family: Family, cluster: Cluster, violation: Violation? }
-
 type Stage {
   cluster: Cluster,
   family: Family,
@@ -30,11 +28,11 @@ type Stage {
   deadline: Tick = 0,
 }
 
-pub fn run(lines: [Line], setup: Setup) -> Outcome {
+pub fn run(take lines: List<Line>, setup: Setup) -> Outcome {
   var stage = Stage(setup), violation: Violation? = none
   stage.run(lines) catch broken { violation = broken }
   Stage { answers, family, cluster, .. } = take stage
-  Outcome { answers, family, cluster, violation }
+  Outcome { cluster, transcript: Transcript { lines, answers, family }, violation }
 }
 
 fn Stage.new(setup: Setup) -> Stage {

@@ -17,7 +17,8 @@ fn expect_answers(server_count: Size, expected: [Str]) {
   lines = lines_of(expected.map(text => text.cut(':').0), setup)
   outcome = run(lines, setup)
   expect outcome.violation is none
-  for at, line in lines { expect "{line.text}: {outcome.answers[at]}" == expected[at] }
+  answers = outcome.transcript?.answers else panic("a script has a transcript")
+  for at, line in lines { expect "{line.text}: {answers[at]}" == expected[at] }
 }
 
 test "a frozen range refuses, and its left neighbor serves, until the merge is ended" {
@@ -156,7 +157,7 @@ test "at the end, faults heal and open merges abort" {
 test "a line that can't finish ends the run, with the answers so far" {
   setup = Setup { seed: 1, server_count: 15, key_count: 100, loss: 100 }
   outcome = run(lines_of(["split 0", "put 1 1", "heal"], setup), setup)
-  expect outcome.violation == :stalled and outcome.answers == ["already split"]
+  expect outcome.violation == :stalled and outcome.transcript?.answers == ["already split"]
 }
 
 // The model knows nothing of the seed or the loss, so no answer that it gives can depend on them.
