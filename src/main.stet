@@ -2,45 +2,68 @@
 // of the table.
 import cli
 import io
+import ./audit { Violation }
+import ./cluster { Tick }
 import ./options { Options }
 import ./outcome { Outcome }
 import ./report
-import ./script
+import ./script { BadLine, Limits, Line }
 import ./simulation
 import ./stage
 
-fn report_lost_output(e: io.Error) -> u8 { io.report(3, "ranges: the output is incomplete: {e}") }
+type Failure =
+  | broken_rule(Violation, at: Tick)
+  | bad_option(cli.Error)
+  | unreadable_script(io.Error)
+  | bad_line(BadLine)
+  | lost_output(io.Error)
 
-fn print_help(lines: [LogLine]) -> u8 {
-  io.with_stdout(add => for line in lines { add("{line}\n") }) catch e {
-    return report_lost_output(e)
+fn main() -> u8 { exit_code_of(run) }
+
+// Runs the command, and says on standard error why it failed, if it did.
+fn exit_code_of(command: fn() fails Failure) -> u8 {
+  command() catch failure {
+    return match failure {
+      :broken_rule(violation, tick) => io.report(1, "ranges: at tick {tick}, {violation.message}")
+      :bad_option(e) => cli.report(e)  // This gives 2.
+      :unreadable_script(e) => io.report(2, "ranges: {e}")
+      :bad_line(bad) => io.report(2, "ranges: line {bad.number}: {bad.problem.message}")
+      :lost_output(e) => io.report(3, "ranges: the output is incomplete: {e}")
+    }
   }
 
   0
 }
 
-fn finish(outcome: Outcome, wants_history: Bool) -> u8 {
-  text = report.text(outcome, wants_history)
-  io.with_stdout(add => add(text)) catch e { return report_lost_output(e) }
-  broken = outcome.violation else return 0
-  io.report(1, "ranges: at tick {outcome.cluster.now}, {broken.message}")
-}
-
-fn run_script(path: Path, options: Options) -> u8 {
-  // A comment may be in any encoding.
-  text = io.read(path).utf8_lossy() catch e { return io.report(2, "ranges: {e}") }
-  lines = script.parse(text, options.limits()) catch bad {
-    return io.report(2, "ranges: line {bad.number}: {bad.problem.message}")
-  }
-
-  finish(stage.run(lines, options.setup()), options.history)
-}
-
-fn main() -> u8 {
+fn run() {
   options = Options.read() catch e {
-    return if e.reason is :help { print_help(e.help) } else { cli.report(e) }
+    if e.reason is not :help { fail Failure.bad_option(e) }
+    print(e.help.map(line => "{line}\n").join(""))
+    return
   }
 
-  if options.script is some(file) { return run_script(file.path(), options) }
-  finish(simulation.run(options.scenario()), options.history)
+  outcome = if options.script is some(file) {
+    stage.run(read_script(file.path(), options.limits()), options.setup())
+  } else {
+    simulation.run(options.scenario())
+  }
+
+  finish(outcome, options.history)
+}
+
+fn read_script(path: Path, limits: Limits) -> List<Line> {
+  // A comment may be in any encoding.
+  text = io.read(path).utf8_lossy() catch e { fail Failure.unreadable_script(e) }
+  script.parse(text, limits) catch bad { fail Failure.bad_line(bad) }
+}
+
+fn finish(outcome: Outcome, wants_history: Bool) {
+  print(report.text(outcome, wants_history))
+  if outcome.violation is some(violation) {
+    fail Failure.broken_rule(violation, outcome.cluster.now)
+  }
+}
+
+fn print(text: Str) {
+  io.with_stdout(add => add(text)) catch e { fail Failure.lost_output(e) }
 }

@@ -1,7 +1,6 @@
 // These tests run the real main on a simulated machine. They try how a run ends, and the tests in
 // options.tests and transcripts/ share their helpers.
 import server/scenarios { CommandResult, run_command, start_command, write_file }
-import ./script { Line }
 import ./simulation { Scenario }
 import ./stage { Setup }
 
@@ -33,7 +32,9 @@ pub fn printed_for(scenario: Scenario) -> CommandResult {
 
 fn finish_badly() -> u8 {
   scenario = Options { keep: none, history: false, rows: 0, crashes: 0, partitions: 0 }.scenario()
-  finish(Outcome { ..simulation.run(scenario), violation: :stale_served }, false)
+  exit_code_of(
+    () => finish(Outcome { ..simulation.run(scenario), violation: :stale_served }, false)
+  )
 }
 
 test "a broken rule is reported with the history, and exit code 1" with scenarios {
@@ -77,7 +78,8 @@ fn stall_in_a_script() -> u8 {
     Line { number: 2, text: "split 5", step: :split(5) },
   ]
 
-  finish(stage.run(lines, Setup { seed: 1, server_count: 15, key_count: 10, loss: 100 }), false)
+  setup = Setup { seed: 1, server_count: 15, key_count: 10, loss: 100 }
+  exit_code_of(() => finish(stage.run(lines, setup), false))
 }
 
 test "a script that breaks a rule prints its answers so far, and then the history" with scenarios {
