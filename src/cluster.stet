@@ -3,6 +3,7 @@ import random { Rng }
 import ./audit { Audit, Change }
 import ./client { Client }
 import ./descriptor { Descriptor, RangeId, whole_table }
+import ./family { Family }
 import ./network { Network, Percent }
 import ./node { Message, Node, Outbox, Reply, Settings }
 import ./planner { Order }
@@ -42,6 +43,7 @@ pub type Cluster {
   pub readonly now: Tick = 0,
   pub readonly audit: Audit,
   pub readonly history: List<(Tick, Event)> = [],
+  pub readonly family: Family,
   pub readonly counts: Counts = Counts {},
 }
 
@@ -51,6 +53,7 @@ pub fn Cluster.new(
   loss: Percent,
   take rng: Rng,
 ) -> Cluster {
+  whole = whole_table(settings.key_count)
   Cluster {
     settings,
     nodes: List.filled_by(settings.server_count, id => Node(id, settings)),
@@ -61,7 +64,8 @@ pub fn Cluster.new(
     ),
     network: Network(loss),
     rng,
-    audit: Audit(whole_table(settings.key_count)),
+    audit: Audit(whole),
+    family: Family(whole),
   }
 }
 
@@ -237,7 +241,10 @@ fn Cluster.record(edit self, take entry: Applied) {
     if entry.effect is :answered(:frozen) { @counts.frozen_refusals += 1 }
   }
 
-  if @audit.observe(entry) is some(change) { @history.push((@now, :change(change))) }
+  if @audit.observe(entry) is some(change) {
+    @history.push((@now, :change(change)))
+    @family.record(@now, change)
+  }
 }
 
 fn Cluster.deliver_reply(edit self, reply: Reply) {

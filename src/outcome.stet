@@ -1,7 +1,6 @@
 // How a run ended, with a script or without.
 import ./audit { Violation }
-import ./cluster { Cluster }
-import ./report { Family }
+import ./cluster { Cluster, Tick }
 import ./script { Line }
 
 pub data Outcome {
@@ -13,5 +12,6 @@ pub data Outcome {
 pub data Transcript {
   lines: List<Line>,
   answers: List<Text>,  // One for each line, up to where a broken rule ended the run.
-  family: Family,
+  // The line that was running at each tick that the ancestry may name.
+  line_numbers: Map<Tick, Size>,
 }

@@ -1,65 +1,11 @@
 // What the command prints about a run.
 import unicode
 import ./audit { Change }
-import ./cluster { Cluster, Event }
+import ./cluster { Cluster, Event, Tick }
 import ./descriptor { Descriptor, RangeId }
+import ./family { Family }
 import ./node { Node }
 import ./outcome { Outcome, Transcript }
-
-// All that happened to one range. Its name is its place in the order of births.
-data Life {
-  name: Text,
-  first: Descriptor,
-  born_at: Size,
-  children: List<RangeId> = [],
-  absorbed: List<RangeId> = [],
-  parent: RangeId? = none,
-  end: (Size, RangeId)? = none,  // When it was merged away, and into which range.
-}
-
-// What births and merges are dated by: the simulation's ticks, or a script's lines.
-pub type TimeUnit = tick | line
-
-pub type Family {
-  root: RangeId,
-  unit: TimeUnit,
-  lives: Map<RangeId, Life> = Map(),
-  by_name: Map<Text, RangeId> = Map(),
-}
-
-pub fn Family.new(whole: Descriptor, history: [(Size, Event)], unit: TimeUnit = :tick) -> Family {
-  var family = Family { root: whole.id(), unit }
-  family.add(whole, 0, none)
-  for (time, event) in history { family.record(time, event) }
-  family
-}
-
-pub fn Family.record(edit self, time: Size, event: Event) {
-  if event is :change(:split(left, right)) {
-    @lives[left.id()].children.push(right.id())
-    @add(right, time, left.id())
-  } else if event is :change(:merged(merge, _)) {
-    @lives[merge.left.id()].absorbed.push(merge.right.id())
-    @lives[merge.right.id()].end = (time, merge.left.id())
-  }
-}
-
-fn Family.add(edit self, first: Descriptor, born_at: Size, parent: RangeId?) {
-  name = "r{@lives.size + 1}"
-  @by_name[name] = first.id()
-  @lives[first.id()] = Life { name, first, born_at, parent }
-}
-
-// The range that was given this name, though it may since have been merged away.
-pub fn Family.find(self, name: Str) -> RangeId? { @by_name.get(name) }
-
-pub fn Family.name(self, range: RangeId) -> Str { @lives[range].name }
-
-fn keys_text(descriptor: Descriptor) -> Text { "[{descriptor.start}, {descriptor.end})" }
-
-fn table_text(rows: [List<Text>], alignments: [unicode.Align]) -> Text {
-  unicode.format_table(rows, alignments).lines().map(line => "  {line}\n").join("")
-}
 
 // All that a run prints, with a blank line between its sections.
 pub fn text(outcome: Outcome, wants_history: Bool) -> Text {
@@ -70,9 +16,8 @@ pub fn text(outcome: Outcome, wants_history: Bool) -> Text {
   // After a broken rule there's no settled table to show, and the history is what explains it.
   if wants_history or violation is not none { sections.push("History\n{history_text(cluster)}") }
   if violation is none {
-    family = transcript?.family else Family(cluster.whole(), cluster.history)
-    sections.push("Ranges\n{ranges_text(cluster, family)}")
-    sections.push("Ancestry\n{table_text(family.tree(), [])}")
+    sections.push("Ranges\n{ranges_text(cluster)}")
+    sections.push("Ancestry\n{ancestry_text(cluster.family, transcript)}")
     if transcript is none { sections.push("Totals\n{totals_text(cluster)}") }
     sections.push("No rule was broken, and every server has the same rows.\n")
   }
@@ -86,24 +31,47 @@ fn script_section(script: Transcript) -> Text {
   section
 }
 
-// A line for each of a server's own replicas, by first key.
-pub fn replica_lines(node: Node, family: Family) -> List<Text> {
-  node.replicas.keys().sorted_by(id => id.start).map(id => {
-    range = node.replicas[id].range
-    state = match range.status {
-      :active => "active"
-      :merging(_) => "merging"
-      :aborting(_) => "aborting"
-      :frozen(_) => "frozen"
-    }
-
-    rows = range.rows.keys().sorted().map(key => "{key}={range.rows[key]}").join(", ")
-    "{family.name(id)} {keys_text(range.descriptor)} generation {range.descriptor.generation} "
-      + "{state} \{{rows}}"
-  })
+// Every fault and every change of shape, in order.
+fn history_text(cluster: Cluster) -> Text {
+  var rows = List<List<Text>>()
+  for (tick, event) in cluster.history { rows.push(["{tick}", event_text(event, cluster.family)]) }
+  table_text(rows, [:right])
 }
 
-fn ranges_text(cluster: Cluster, family: Family) -> Text {
+fn event_text(event: Event, family: Family) -> Text {
+  match event {
+    :change(change) => change_text(change, family)
+    :crash(server) => "server {server} crashes"
+    :restart(server) => "server {server} restarts"
+    :partition(cut_off) =>
+      "the network cuts off {cut_off.map(server => "server {server}").join(", ")}"
+    :heal => "the network heals"
+  }
+}
+
+fn change_text(change: Change, family: Family) -> Text {
+  (left, right) = match change {
+    :split(kept, given) => (family.name(kept.id()), family.name(given.id()))
+    :froze(merge) | :merged(merge, _) | :aborted(merge) | :resumed(merge) =>
+      (family.name(merge.left.id()), family.name(merge.right.id()))
+  }
+
+  match change {
+    :split(kept, given) =>
+      "{left} splits, keeping {keys_text(kept)} and giving {keys_text(given)} to {right}"
+    :froze(_) => "{right} freezes for a merge into {left}"
+    :merged(_, joined) => "{left} absorbs {right}, and now has {keys_text(joined)}"
+    :aborted(_) => "{left} aborts its merge with {right}"
+    :resumed(_) => "{right} resumes"
+  }
+}
+
+// This is for a run that has ended well. Every server is then up, and the audit has found the same
+// rows on each, so any one of them can give the counts.
+fn ranges_text(cluster: Cluster) -> Text {
+  require cluster.is_up[0] and cluster.has_caught_up(0)
+
+  family = cluster.family
   var rows: List<List<Text>> = [["range", "keys", "generation", "rows", "split from", "absorbed"]]
   for owner in cluster.audit.owners {
     range = owner.descriptor.id()
@@ -127,21 +95,21 @@ fn ranges_text(cluster: Cluster, family: Family) -> Text {
 
 // A row for each range, and below it those of the ranges that were split from it. A stack stands
 // in for recursion, since a long run can make the tree as deep as it likes.
-fn Family.tree(self) -> List<List<Text>> {
+fn ancestry_text(family: Family, transcript: Transcript?) -> Text {
   var rows = List<List<Text>>()
-  var pending: List<(RangeId, Text, Text)> = [(@root, "", "")]
+  var pending: List<(RangeId, Text, Text)> = [(family.root, "", "")]
   while pending.pop() is some((range, branch, indent)) {
-    life = @lives[range]
+    life = family.lives[range]
     birth = if life.parent is none { "began as" } else { "split off as" }
-    fate: Text = if life.end is some((time, into)) {
-      "merged into {@name(into)} at {@unit.name} {time}"
+    fate: Text = if life.end is some((tick, into)) {
+      "merged into {family.name(into)} at {date_text(tick, transcript)}"
     } else {
       "live"
     }
 
     rows.push([
       "{branch}{life.name}",
-      "{birth} {keys_text(life.first)} at {@unit.name} {life.born_at}",
+      "{birth} {keys_text(life.first)} at {date_text(life.born_at, transcript)}",
       fate,
     ])
     for i, child in reverse life.children {
@@ -156,7 +124,11 @@ fn Family.tree(self) -> List<List<Text>> {
     }
   }
 
-  rows
+  table_text(rows, [])
+}
+
+fn date_text(tick: Tick, transcript: Transcript?) -> Text {
+  if transcript is some(script) { "line {script.line_numbers[tick]}" } else { "tick {tick}" }
 }
 
 fn totals_text(cluster: Cluster) -> Text {
@@ -181,32 +153,25 @@ fn totals_text(cluster: Cluster) -> Text {
   table_text(rows, [:left, :right])
 }
 
-// Every fault and every change of shape, in order.
-fn history_text(cluster: Cluster) -> Text {
-  family = Family(cluster.whole(), cluster.history)
-  var rows = List<List<Text>>()
-  for (tick, event) in cluster.history { rows.push(["{tick}", family.event_text(event)]) }
-  table_text(rows, [:right])
+// A line for each of a server's own replicas, by first key.
+pub fn replica_lines(node: Node, family: Family) -> List<Text> {
+  node.replicas.keys().sorted_by(id => id.start).map(id => {
+    range = node.replicas[id].range
+    state = match range.status {
+      :active => "active"
+      :merging(_) => "merging"
+      :aborting(_) => "aborting"
+      :frozen(_) => "frozen"
+    }
+
+    rows = range.rows.keys().sorted().map(key => "{key}={range.rows[key]}").join(", ")
+    "{family.name(id)} {keys_text(range.descriptor)} generation {range.descriptor.generation} "
+      + "{state} \{{rows}}"
+  })
 }
 
-fn Family.event_text(self, event: Event) -> Text {
-  match event {
-    :change(change) => @change_text(change)
-    :crash(server) => "server {server} crashes"
-    :restart(server) => "server {server} restarts"
-    :partition(cut_off) =>
-      "the network cuts off {cut_off.map(server => "server {server}").join(", ")}"
-    :heal => "the network heals"
-  }
-}
+fn keys_text(descriptor: Descriptor) -> Text { "[{descriptor.start}, {descriptor.end})" }
 
-fn Family.change_text(self, change: Change) -> Text {
-  match change {
-    :split(left, right) => "{@name(left.id())} splits, keeping {keys_text(left)} and giving {keys_text(right)} to {@name(right.id())}"
-    :froze(merge) => "{@name(merge.right.id())} freezes for a merge into {@name(merge.left.id())}"
-    :merged(merge, joined) =>
-      "{@name(merge.left.id())} absorbs {@name(merge.right.id())}, and now has {keys_text(joined)}"
-    :aborted(merge) => "{@name(merge.left.id())} aborts its merge with {@name(merge.right.id())}"
-    :resumed(merge) => "{@name(merge.right.id())} resumes"
-  }
+fn table_text(rows: [List<Text>], alignments: [unicode.Align]) -> Text {
+  unicode.format_table(rows, alignments).lines().map(line => "  {line}\n").join("")
 }

@@ -1,5 +1,4 @@
 import random
-import ./cluster { Tick }
 import ./descriptor { Key, Merge, whole_table }
 import ./node { Settings }
 import ./planner { Order }
@@ -26,8 +25,17 @@ fn sample_history() -> List<(Tick, Event)> {
   ]
 }
 
+fn sample_family() -> Family {
+  var family = Family(whole)
+  for (tick, event) in sample_history() {
+    if event is :change(change) { family.record(tick, change) }
+  }
+
+  family
+}
+
 test "the ancestry has each range below the one that it was split from" {
-  expect table_text(Family(whole, sample_history()).tree(), []).lines() == [
+  expect ancestry_text(sample_family(), none).lines() == [
     "  r1      began as [0, 100) at tick 0        live",
     "  ├─r2    split off as [50, 100) at tick 10  live",
     "  │ └─r3  split off as [80, 100) at tick 20  merged into r2 at tick 70",
@@ -36,8 +44,8 @@ test "the ancestry has each range below the one that it was split from" {
 }
 
 test "events are told by the ranges' names" {
-  family = Family(whole, sample_history())
-  expect sample_history()[2..].map(((_, event)) => family.event_text(event)) == [
+  family = sample_family()
+  expect sample_history()[2..].map(((_, event)) => event_text(event, family)) == [
     "r1 splits, keeping [0, 20) and giving [20, 50) to r4",
     "r2 freezes for a merge into r4",
     "the network cuts off server 0, server 2",
@@ -59,7 +67,7 @@ test "the ranges are listed in order, with what each came from" {
     Cluster(Settings { server_count: 3, key_count: 100, max_rows: 2 }, 1, 0, random.new(1))
   cluster.do_all([10, 20, 30, 40], :put(1))
   cluster.do_all([20], :delete)
-  expect ranges_text(cluster, Family(whole, cluster.history)).lines() == [
+  expect ranges_text(cluster).lines() == [
     "  range  keys       generation  rows  split from  absorbed",
     "  r1     [0, 30)             4     1  -           r2",
     "  r3     [30, 100)           3     2  r2          -",
@@ -94,9 +102,11 @@ test "the totals count each kind of event, and the packets" {
 }
 
 test "an ancestry can be dated by lines, and a name outlives its range" {
-  family = Family(whole, sample_history(), :line)
-  expect family.tree()[2]
-    == ["│ └─r3", "split off as [80, 100) at line 20", "merged into r2 at line 70"]
+  family = sample_family()
+  line_numbers = Map<Tick, Size>.of_pairs([(0, 0), (10, 1), (20, 2), (30, 3), (70, 7)])
+  expect ancestry_text(family, Transcript { lines: [], answers: [], line_numbers }).lines()[2]
+    == "  │ └─r3  split off as [80, 100) at line 2  merged into r2 at line 7"
+
   expect family.find("r1") == whole.id() and family.find("r3") == RangeId { start: 80, born: 3 }
   expect family.find(each("r0", "r5", "r01")) is none
 }
@@ -110,7 +120,7 @@ test "a server's replicas are listed by first key, in each state that they pass 
     cluster.tell(whole.id(), order)
     for _ in 0..100 {
       cluster.tick()
-      seen.push_unique(replica_lines(cluster.nodes[0], Family(whole, cluster.history)))
+      seen.push_unique(replica_lines(cluster.nodes[0], cluster.family))
     }
   }
 

@@ -10,7 +10,7 @@ import ./outcome { Outcome, Transcript }
 import ./planner { Order }
 import ./raft { ServerId }
 import ./range { Operation, Request, Sequence }
-import ./report { Family }
+import ./report
 import ./script { Fault, Line, Name, Step, Via }
 import ./simulation { stall_ticks }
 
@@ -20,26 +20,24 @@ pub data Setup { seed: u64, server_count: Size, key_count: Key, loss: Percent }
 
 type Stage {
   cluster: Cluster,
-  family: Family,
   answers: List<Text> = [],
-  generations: Set<(RangeId, Generation)> = Set(),  // All that each range has had.
+  line_numbers: Map<Tick, Size> = Map.of_pairs([(0, 0)]),  // The table begins at line 0.
+  generations: Set<(RangeId, Generation)> = Set(),         // All that each range has had.
   sequence: Sequence = 0,
-  line_number: Size = 0,
   deadline: Tick = 0,
 }
 
 pub fn run(take lines: List<Line>, setup: Setup) -> Outcome {
   var stage = Stage(setup), violation: Violation? = none
   stage.run(lines) catch broken { violation = broken }
-  Stage { answers, family, cluster, .. } = take stage
-  Outcome { cluster, transcript: Transcript { lines, answers, family }, violation }
+  Stage { answers, line_numbers, cluster, .. } = take stage
+  Outcome { cluster, transcript: Transcript { lines, answers, line_numbers }, violation }
 }
 
 fn Stage.new(setup: Setup) -> Stage {
   Setup { seed, server_count, key_count, loss } = setup
   settings = Settings { server_count, key_count, max_rows: none }
-  cluster = Cluster(settings, 0, loss, random.stream(seed, 1))
-  Stage { family: Family(cluster.whole(), [], :line), cluster }
+  Stage { cluster: Cluster(settings, 0, loss, random.stream(seed, 1)) }
 }
 
 fn Stage.run(edit self, lines: [Line]) {
@@ -51,7 +49,7 @@ fn Stage.run(edit self, lines: [Line]) {
 }
 
 fn Stage.play(edit self, line: Line) {
-  @line_number = line.number
+  earlier_events = @cluster.history.size
   @deadline = @cluster.now + stall_ticks
 
   // A line takes a range through one new generation at most, so none is missed.
@@ -62,6 +60,10 @@ fn Stage.play(edit self, line: Line) {
   answer = @answer(line.step)
   @answers.push(answer)
   @catch_up()
+
+  for (tick, event) in @cluster.history[earlier_events..] {
+    if event is :change(_) { @line_numbers[tick] = line.number }
+  }
 }
 
 fn Stage.finish(edit self) {
@@ -105,7 +107,8 @@ fn Stage.answer(edit self, step: Step) -> Text {
 
 fn Stage.show(self, server: ServerId) -> Text {
   if not @cluster.is_up[server] { return "down" }
-  "up" + report.replica_lines(@cluster.nodes[server], @family).map(line => "\n    {line}").join("")
+  replicas = report.replica_lines(@cluster.nodes[server], @cluster.family)
+  "up" + replicas.map(line => "\n    {line}").join("")
 }
 
 fn Stage.cause(edit self, fault: Fault, server: ServerId) {
@@ -162,12 +165,12 @@ fn Stage.describe(self, reply: Reply) -> Text {
     some(:written | :already_written) => "ok"
     some(:frozen) => "frozen"
     some(:stale_map) | none =>
-      "refused, now {@family.name(reply.owner.id())} generation {reply.owner.generation}"
+      "refused, now {@cluster.family.name(reply.owner.id())} generation {reply.owner.generation}"
   }
 }
 
 fn Stage.known_generation(self, via: Via) -> (RangeId, Generation)? {
-  map = (try @family.find(via.range), try via.generation)
+  map = (try @cluster.family.find(via.range), try via.generation)
   if @generations.has(map) { map } else { none }
 }
 
@@ -193,7 +196,7 @@ fn Stage.split(edit self, key: Key) -> Text {
   if range.descriptor.start == key { return "already split" }
   if range.status is not :active { return "busy" }
   @carry_out(:split(key), range)
-  @family.name(@cluster.audit.owner(key).descriptor.id())
+  @cluster.family.name(@cluster.audit.owner(key).descriptor.id())
 }
 
 fn Stage.freeze(edit self, name: Name) -> Text {
@@ -212,7 +215,9 @@ fn Stage.end_merge(edit self, name: Name, order: Order) -> Text {
   "ok"
 }
 
-fn Stage.live_range(self, name: Str) -> Owner? { @cluster.audit.live_range(try @family.find(name)) }
+fn Stage.live_range(self, name: Str) -> Owner? {
+  @cluster.audit.live_range(try @cluster.family.find(name))
+}
 
 fn Stage.left_of(self, right: Owner) -> Owner { @cluster.audit.owner(right.descriptor.start - 1) }
 
@@ -248,8 +253,6 @@ fn Stage.catch_up(edit self) {
 }
 
 fn Stage.tick(edit self) {
-  recorded = @cluster.history.size
   @cluster.tick()
-  for (_, event) in @cluster.history[recorded..] { @family.record(@line_number, event) }
   if @cluster.now > @deadline { fail Violation.stalled }
 }

@@ -196,7 +196,7 @@ test "any script gets the model's answers, and leaves its rows on every server" 
 
     committed.extend(model.replicas())
     for server, node in stage.cluster.nodes {
-      shown = report.replica_lines(node, stage.family)
+      shown = report.replica_lines(node, stage.cluster.family)
       if model.is_in_majority(server) { expect shown == model.replicas() }
 
       // The model has no step between an abort and its end, in which the left range is aborting.
@@ -207,7 +207,7 @@ test "any script gets the model's answers, and leaves its rows on every server" 
   stage.finish()
   model.abort_all()
   for node in stage.cluster.nodes {
-    expect report.replica_lines(node, stage.family) == model.replicas()
+    expect report.replica_lines(node, stage.cluster.family) == model.replicas()
   }
 }
 
@@ -231,7 +231,7 @@ test "a refused write has no effect, whenever a copy of it arrives" {
   )
   var stage = Stage(setup)
   for line in lines_of(["split 50", "freeze r2"], setup) { stage.play(line) }
-  write = "put 70 1 via {stage.family.name(range)} {generation}"
+  write = "put 70 1 via {stage.cluster.family.name(range)} {generation}"
   later = [
     write,
     each("commit r2", "abort r2"),
