@@ -5,7 +5,9 @@ import ./node { Reply }
 import ./raft { ServerId }
 import ./range { ClientId, Operation, Request, Sequence }
 
-const reply_timeout_ticks = 30
+// How long a client, or a script, waits before it sends a request again.
+pub const reply_timeout_ticks = 30
+
 const retry_pause_ticks = 3
 
 pub type Client {

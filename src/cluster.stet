@@ -1,7 +1,7 @@
-// Servers and clients on a simulated network, under the eye of an audit.
+// Servers on a simulated network, with clients or a script, under the eye of an audit.
 import random { Rng }
-import ./audit { Audit, Change }
-import ./client { Client }
+import ./audit { Audit, Change, Violation }
+import ./client { Client, reply_timeout_ticks }
 import ./descriptor { Descriptor, RangeId, whole_table }
 import ./family { Family }
 import ./network { Network, Percent }
@@ -12,6 +12,13 @@ import ./range { ClientId, Operation, Request }
 import ./replica { Applied }
 
 pub type Tick = Size
+
+// Far longer than any fault, election or merge takes.
+pub const stall_ticks = 50_000
+
+// Where a cluster's requests come from. Clients work side by side, and each is given its operations
+// by `start`. A script makes one request at a time, by `ask`.
+pub type Senders = clients(count: Size) | script
 
 pub type Event =
   | change(Change)
@@ -27,7 +34,7 @@ pub data Counts {
   snapshots: Size = 0,
 }
 
-type Packet = to_server(ServerId, Message) | to_client(Reply)
+pub type Packet = to_server(ServerId, Message) | to_client(Reply)
 
 pub type Cluster {
   settings: Settings,
@@ -35,9 +42,9 @@ pub type Cluster {
   pub readonly is_up: List<Bool>,
   // These servers only reach each other. Clients reach every server, so they meet deposed leaders.
   pub readonly cut_off: List<ServerId> = [],
+  senders: Senders,
   pub readonly clients: List<Client>,
-  // The replies that the last tick brought to a sender that isn't one of those clients.
-  pub readonly inbox: List<Reply> = [],
+  script_replies: List<Reply> = [],  // Those that the last tick brought, unaudited.
   pub network: Network<Packet>,
   rng: Rng,
   pub readonly now: Tick = 0,
@@ -47,17 +54,14 @@ pub type Cluster {
   pub readonly counts: Counts = Counts {},
 }
 
-pub fn Cluster.new(
-  settings: Settings,
-  client_count: Size,
-  loss: Percent,
-  take rng: Rng,
-) -> Cluster {
+pub fn Cluster.new(settings: Settings, senders: Senders, loss: Percent, take rng: Rng) -> Cluster {
   whole = whole_table(settings.key_count)
+  client_count = if senders is :clients(count) { count } else { 0 }
   Cluster {
     settings,
     nodes: List.filled_by(settings.server_count, id => Node(id, settings)),
     is_up: List.filled(settings.server_count, true),
+    senders,
     clients: List.filled_by(
       client_count,
       id => Client(id, settings.server_count, settings.key_count),
@@ -77,15 +81,33 @@ pub fn Cluster.start(edit self, client: ClientId, operation: Operation) {
 
 pub fn Cluster.is_idle(self) -> Bool { @clients.all(client => client.is_idle()) }
 
-// Sends a request once, for a sender that isn't one of the clients. Any reply comes to the inbox.
-pub fn Cluster.send(edit self, server: ServerId, request: Request) {
-  require request.client >= @clients.size
+// Sends a script's request until its range's log answers it, and returns that reply, which may be a
+// refusal. A range that's been merged away has no log, so any server of the majority turns the
+// request away. One outside it might name an old owner.
+pub fn Cluster.ask(edit self, request: Request, deadline: Tick) -> Reply {
+  require @senders is :script
 
-  @network.send(:to_server(server, :request(request)), edit @rng)
+  // A script never sees a reply that the audit hasn't passed.
+  claim if succeeds { Cluster.accept(reply: result) returned _ }
+
+  is_live = @audit.live_range(request.range) is not none
+  loop {
+    server = if is_live { @await_leader(request.range, deadline) } else { @majority()[0] }
+    @network.send(:to_server(server, :request(request)), edit @rng)
+    for _ in 0..reply_timeout_ticks {
+      @tick_within(deadline)
+      reply = @script_replies.first_where(reply => {
+        reply.sequence == request.sequence and (reply.answer is not none or not is_live)
+      }) else continue
+
+      @accept(reply)
+      return reply
+    }
+  }
 }
 
-// Tells the audit of the reply that such a sender takes as final, be it a refusal or not.
-pub fn Cluster.accept(edit self, reply: Reply) {
+// Tells the audit of the reply that a script takes as final, be it a refusal or not.
+fn Cluster.accept(edit self, reply: Reply) {
   if reply.answer is some(:stale_map | :frozen) | none {
     @audit.check_refusal(reply)
   } else {
@@ -133,6 +155,13 @@ pub fn Cluster.leader(self, range: RangeId) -> ServerId? {
   })
 }
 
+pub fn Cluster.await_leader(edit self, range: RangeId, deadline: Tick) -> ServerId {
+  loop {
+    if @leader(range) is some(server) { return server }
+    @tick_within(deadline)
+  }
+}
+
 pub fn Cluster.crash(edit self, server: ServerId) {
   require @is_up[server]
 
@@ -157,9 +186,15 @@ pub fn Cluster.partition(edit self, cut_off: [ServerId]) {
 // Fails as soon as a rule is broken.
 pub fn Cluster.tick(edit self) { @tick_with(@network.tick()) }
 
+// A tick that passes the deadline counts as a broken rule too.
+pub fn Cluster.tick_within(edit self, deadline: Tick) {
+  @tick()
+  if @now > deadline { fail Violation.stalled }
+}
+
 fn Cluster.tick_with(edit self, take arrivals: List<Packet>) {
   @now += 1
-  @inbox.clear()
+  @script_replies.clear()
   for packet in take arrivals {
     match take packet {
       :to_server(server, message) => if @is_up[server] {
@@ -248,10 +283,11 @@ fn Cluster.record(edit self, take entry: Applied) {
 }
 
 fn Cluster.deliver_reply(edit self, reply: Reply) {
-  if reply.client >= @clients.size {
-    @inbox.push(reply)
-  } else if @clients[reply.client].receive(reply) {
-    @audit.check_reply(reply)
-    @counts.operations += 1
+  match @senders {
+    :script => @script_replies.push(reply)
+    :clients(_) => if @clients[reply.client].receive(reply) {
+      @audit.check_reply(reply)
+      @counts.operations += 1
+    }
   }
 }

@@ -7,7 +7,7 @@ import ./range { Action, Answer, Range }
 // So few keys and rows that ranges split and merge all the time, and often at the same keys.
 fn tiny_cluster(server_count: Size, loss: Percent, seed: u32) -> Cluster {
   settings = Settings { server_count, key_count: 12, max_rows: 2, min_log_entries: 2 }
-  Cluster(settings, 4, loss, random.new(seed))
+  Cluster(settings, :clients(4), loss, random.new(seed))
 }
 
 fn Cluster.settle(edit self) {
@@ -243,7 +243,7 @@ test "a server that's down does nothing, and one that's cut off hears from no ot
 
 test "a refusal is counted once, though a restarted leader sends it again" {
   settings = Settings { server_count: 1, key_count: 12, max_rows: 2 }
-  var cluster = Cluster(settings, 1, 0, random.new(1))
+  var cluster = Cluster(settings, :clients(1), 0, random.new(1))
 
   // The third write splits the table, so the fourth is first sent by an old map.
   cluster.do_all([0, 3, 6, 1], :put(1))
@@ -259,7 +259,7 @@ test "faults add no operations or refusals to the totals while nothing is asked"
   set_time_limit(120s)
   var rng = random.stream(seed, 1)
   settings = Settings { server_count: rng.between(1, 5), key_count: 12, max_rows: 2 }
-  var cluster = Cluster(settings, 4, 0, random.new(seed))
+  var cluster = Cluster(settings, :clients(4), 0, random.new(seed))
   for _ in 0..rng.below(1000) { cluster.keep_busy(edit rng) }
   cluster.settle()
   for _ in 0..100 { cluster.tick() }
@@ -360,13 +360,12 @@ test "a majority is over half of the servers, up and on the same side" {
   expect cluster.majority() == majority
 }
 
+fn scripted_cluster(seed: u64 = 1) -> Cluster {
+  Cluster(Settings { server_count: 3, key_count: 12, max_rows: none }, :script, 0, random.new(seed))
+}
+
 test "a deposed leader isn't taken for the leader, before or after it's reconnected" {
-  var cluster = Cluster(
-    Settings { server_count: 3, key_count: 12, max_rows: none },
-    0,
-    0,
-    random.new(each(1..10)),
-  )
+  var cluster = scripted_cluster(u64(each(1..10)))
   whole = cluster.whole().id()
   for _ in 0..500 { cluster.tick() }
   deposed = cluster.leader(whole) else panic("there's been time for an election")
@@ -384,33 +383,29 @@ test "a deposed leader isn't taken for the leader, before or after it's reconnec
   expect cluster.audit.owners.size == 2 and cluster.has_settled()
 }
 
-// Sends a write from outside to the leader, and returns the reply.
-fn Cluster.write_from_outside(edit self) -> Reply {
-  leader = @leader(@whole().id()) else panic("the group has just committed a write")
-  @send(leader, put_request(@whole(), 9))
-  while @inbox.is_empty() { @tick() }
-  @inbox[0]
-}
-
-test "a reply to another sender is in the inbox for a tick, and is audited once it's accepted" {
-  var cluster = with_one_row(7)
-  reply = cluster.write_from_outside()
+test "a script gets the reply to its request, which is kept for a tick and is audited" {
+  var cluster = scripted_cluster()
+  write = put_request(cluster.whole(), 9)
+  reply = cluster.ask(write, stall_ticks)
   expect reply.answer == :written
-  cluster.accept(reply)
   cluster.tick()
-  expect cluster.inbox.is_empty()
-  expect cluster.accept(Reply { ..reply, sequence: 2 }) fails :false_reply
+  expect cluster.script_replies.is_empty()
+
+  // This comes before any log has committed the write that it answers.
+  cluster.network.send(:to_client(Reply { ..reply, sequence: 2 }), edit cluster.rng)
+  expect cluster.ask(Request { ..write, sequence: 2 }, stall_ticks) fails :false_reply
 }
 
 test "a write that takes effect, before or after its sender takes it as refused, ends the run" {
-  var cluster = with_one_row(7)
+  var cluster = scripted_cluster()
+  write = put_request(cluster.whole(), 9)
   answer = each<Answer?>(:frozen, :stale_map, none)
   refusal = Reply { client: 9, sequence: 1, answer, owner: cluster.whole(), leader: none }
   if each(true, false) {
     cluster.accept(refusal)
-    expect cluster.write_from_outside() fails :refused_write
+    expect cluster.ask(write, stall_ticks) fails :refused_write
   } else {
-    _ = cluster.write_from_outside()
+    _ = cluster.ask(write, stall_ticks)
     expect cluster.accept(refusal) fails :refused_write
   }
 }

@@ -63,8 +63,12 @@ fn Cluster.do_all(edit self, keys: [Key], action: Action) {
 }
 
 test "the ranges are listed in order, with what each came from" {
-  var cluster =
-    Cluster(Settings { server_count: 3, key_count: 100, max_rows: 2 }, 1, 0, random.new(1))
+  var cluster = Cluster(
+    Settings { server_count: 3, key_count: 100, max_rows: 2 },
+    :clients(1),
+    0,
+    random.new(1),
+  )
   cluster.do_all([10, 20, 30, 40], :put(1))
   cluster.do_all([20], :delete)
   expect ranges_text(cluster).lines() == [
@@ -75,8 +79,12 @@ test "the ranges are listed in order, with what each came from" {
 }
 
 test "the totals count each kind of event, and the packets" {
-  var cluster =
-    Cluster(Settings { server_count: 3, key_count: 100, max_rows: 2 }, 1, 0, random.new(1))
+  var cluster = Cluster(
+    Settings { server_count: 3, key_count: 100, max_rows: 2 },
+    :clients(1),
+    0,
+    random.new(1),
+  )
   cluster.do_all([10, 20, 30, 40], :put(1))
   cluster.do_all([20], :delete)
   for server in 0..3 { cluster.crash(server) }
@@ -112,8 +120,12 @@ test "an ancestry can be dated by lines, and a name outlives its range" {
 }
 
 test "a server's replicas are listed by first key, in each state that they pass through" {
-  var cluster =
-    Cluster(Settings { server_count: 1, key_count: 100, max_rows: none }, 1, 0, random.new(1))
+  var cluster = Cluster(
+    Settings { server_count: 1, key_count: 100, max_rows: none },
+    :clients(1),
+    0,
+    random.new(1),
+  )
   cluster.do_all([10, 9], :put(1))
   var seen = List<List<Text>>()
   for order in [Order.split(50), :split(20), :begin_merge, :abort_merge] {

@@ -2,7 +2,7 @@
 // settles. The seed decides everything, so a run can be repeated.
 import random { Rng }
 import ./audit { Violation }
-import ./cluster { Cluster, Tick }
+import ./cluster { Cluster, Tick, stall_ticks }
 import ./network { Percent }
 import ./node { Settings }
 import ./outcome { Outcome }
@@ -12,9 +12,6 @@ import ./workload { Goal, Workload }
 
 const min_fault_ticks = 20
 const max_fault_ticks = 300
-
-// Far longer than any fault, election or merge takes.
-pub const stall_ticks = 50_000
 
 pub data Scenario {
   seed: u64,
@@ -50,7 +47,12 @@ fn Simulation.new(scenario: Scenario) -> Simulation {
   settings = Settings { server_count, key_count: goal.key_count, max_rows }
   var rng = random.stream(seed, 0)
   Simulation {
-    cluster: Cluster(settings, scenario.client_count, scenario.loss, random.stream(seed, 1)),
+    cluster: Cluster(
+      settings,
+      :clients(scenario.client_count),
+      scenario.loss,
+      random.stream(seed, 1),
+    ),
     workload: Workload(goal),
     crash_steps: fault_steps(scenario.crashes, goal, edit rng),
     // One server can't be cut off from the others.

@@ -2,7 +2,7 @@
 // nothing under way, which is why the seed and the loss can't change its answer.
 import random
 import ./audit { Owner, Violation }
-import ./cluster { Cluster, Tick }
+import ./cluster { Cluster, Tick, stall_ticks }
 import ./descriptor { Descriptor, Generation, Key, RangeId }
 import ./network { Percent, max_repeat_delay_ticks }
 import ./node { Reply, Settings }
@@ -12,9 +12,6 @@ import ./raft { ServerId }
 import ./range { Operation, Request, Sequence }
 import ./report
 import ./script { Fault, Line, Name, Step, Via }
-import ./simulation { stall_ticks }
-
-const reply_timeout_ticks = 30
 
 pub data Setup { seed: u64, server_count: Size, key_count: Key, loss: Percent }
 
@@ -37,7 +34,7 @@ pub fn run(take lines: List<Line>, setup: Setup) -> Outcome {
 fn Stage.new(setup: Setup) -> Stage {
   Setup { seed, server_count, key_count, loss } = setup
   settings = Settings { server_count, key_count, max_rows: none }
-  Stage { cluster: Cluster(settings, 0, loss, random.stream(seed, 1)) }
+  Stage { cluster: Cluster(settings, :script, loss, random.stream(seed, 1)) }
 }
 
 fn Stage.run(edit self, lines: [Line]) {
@@ -97,7 +94,7 @@ fn Stage.answer(edit self, step: Step) -> Text {
     :abort(name) => return @end_merge(name, :abort_merge)
     :leader_fault(fault, name) => {
       range = @live_range(name) else return "no such range"
-      leader = @await_leader(range.descriptor.id())
+      leader = @cluster.await_leader(range.descriptor.id(), @deadline)
       @cause(fault, leader)
     }
   }
@@ -136,8 +133,7 @@ fn Stage.heal_all(edit self) {
 fn Stage.request(edit self, operation: Operation, via: Via?) -> Text {
   request = @next_request(operation, via) else return "no such generation"
   @sequence = request.sequence
-  reply = @ask(request)
-  @cluster.accept(reply)
+  reply = @cluster.ask(request, @deadline)
   @describe(reply)
 }
 
@@ -172,23 +168,6 @@ fn Stage.describe(self, reply: Reply) -> Text {
 fn Stage.known_generation(self, via: Via) -> (RangeId, Generation)? {
   map = (try @cluster.family.find(via.range), try via.generation)
   if @generations.has(map) { map } else { none }
-}
-
-// Sends the request until its range's log answers it. A range that's been merged away has no log,
-// so any server of the majority turns the request away. One outside it might name an old owner.
-fn Stage.ask(edit self, request: Request) -> Reply {
-  is_live = @cluster.audit.live_range(request.range) is not none
-  loop {
-    server = if is_live { @await_leader(request.range) } else { @cluster.majority()[0] }
-    @cluster.send(server, request)
-    for _ in 0..reply_timeout_ticks {
-      @tick()
-      for reply in @cluster.inbox {
-        is_final = reply.answer is not none or not is_live
-        if reply.sequence == request.sequence and is_final { return reply }
-      }
-    }
-  }
 }
 
 fn Stage.split(edit self, key: Key) -> Text {
@@ -240,19 +219,9 @@ fn Stage.owes_a_step(self, range: Descriptor) -> Bool {
   }
 }
 
-fn Stage.await_leader(edit self, range: RangeId) -> ServerId {
-  loop {
-    if @cluster.leader(range) is some(server) { return server }
-    @tick()
-  }
-}
-
 fn Stage.catch_up(edit self) {
   majority = @cluster.majority()
   while not majority.all(server => @cluster.has_caught_up(server)) { @tick() }
 }
 
-fn Stage.tick(edit self) {
-  @cluster.tick()
-  if @cluster.now > @deadline { fail Violation.stalled }
-}
+fn Stage.tick(edit self) { @cluster.tick_within(@deadline) }

@@ -1,6 +1,6 @@
 import random { Rng }
 import sim
-import ./range { Range }
+import ./range { Answer, Range }
 import ./script { Limits }
 import ./stage_model { Model }
 
@@ -172,7 +172,7 @@ test "any script gets the model's answers, and leaves its rows on every server" 
   // Short logs make lagging servers catch up by snapshot.
   if rng.chance(0.5) {
     settings = Settings { server_count, key_count, max_rows: none, min_log_entries: 2 }
-    stage.cluster = Cluster(settings, 0, setup.loss, random.stream(seed, 1))
+    stage.cluster = Cluster(settings, :script, setup.loss, random.stream(seed, 1))
   }
 
   for _ in 0..rng.below(200) {
@@ -241,10 +241,12 @@ test "a refused write has no effect, whenever a copy of it arrives" {
     "get 70",
   ]
   operation = Operation { key: 70, action: :put(1) }
+  request = Request { client: 0, sequence: 1, range, generation, operation }
+  var rng = random.new(1)
   for line in lines_of(later, setup) {
     stage.play(line)
     for server in 0..3 {
-      stage.cluster.send(server, Request { client: 0, sequence: 1, range, generation, operation })
+      stage.cluster.network.send(:to_server(server, :request(request)), edit rng)
     }
 
     for _ in 0..100 { stage.tick() }
@@ -252,6 +254,19 @@ test "a refused write has no effect, whenever a copy of it arrives" {
 
   stage.finish()
   expect stage.answers[2] != "ok" and stage.answers.last() == "none"
+}
+
+test "a false reply to a line ends the run, whether it serves the line or refuses it" {
+  setup = Setup { seed: 1, server_count: 3, key_count: 100, loss: 0 }
+  (text, answer, violation) =
+    each(("get 1", Answer.found(8), Violation.false_reply), ("put 1 1", :frozen, :refused_write))
+  var stage = Stage(setup), rng = random.new(1)
+  stage.play(lines_of(["put 1 7"], setup)[0])
+
+  // It's sent first, so it comes before the true reply.
+  forged = Reply { client: 0, sequence: 2, answer, owner: stage.cluster.whole(), leader: none }
+  stage.cluster.network.send(:to_client(forged), edit rng)
+  expect stage.run(lines_of([text], setup)) fails violation
 }
 
 test "a write with no majority, or from a generation to come, sends nothing" {
