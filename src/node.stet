@@ -9,12 +9,15 @@ import ./raft_log { Snapshot }
 import ./range { Answer, ClientId, Command, Range, Request, Sequence }
 import ./replica { Applied, Replica, first_snapshot, has_restarted }
 
+pub const default_min_log_entries = 32
+
 // What all the servers of a table are configured with.
 pub data Settings {
   server_count: Size,
   key_count: Key,
-  max_rows: MaxRows?,          // With none, ranges split and merge only when they're told to.
-  min_log_entries: Size = 32,  // A log isn't compacted until it's longer than this.
+  max_rows: MaxRows?,  // With none, ranges split and merge only when they're told to.
+  // A log isn't compacted until it's longer than this.
+  min_log_entries: Size = default_min_log_entries,
 } where server_count > 0, key_count > 0
 
 pub type Message =

@@ -5,7 +5,7 @@ import ./audit { Owner, Violation }
 import ./cluster { Cluster, Tick, stall_ticks }
 import ./descriptor { Descriptor, Generation, Key, RangeId }
 import ./network { Percent, max_repeat_delay_ticks }
-import ./node { Reply, Settings }
+import ./node { Reply, Settings, default_min_log_entries }
 import ./outcome { Outcome, Transcript }
 import ./planner { Order }
 import ./raft { ServerId }
@@ -13,11 +13,17 @@ import ./range { Operation, Request, Sequence }
 import ./report
 import ./script { Fault, Line, Name, Step, Via }
 
-pub data Setup { seed: u64, server_count: Size, key_count: Key, loss: Percent }
+pub data Setup {
+  seed: u64,
+  server_count: Size,
+  key_count: Key,
+  loss: Percent,
+  min_log_entries: Size = default_min_log_entries,
+}
 
-type Stage {
-  cluster: Cluster,
-  answers: List<Text> = [],
+pub type Stage {
+  pub readonly cluster: Cluster,
+  pub readonly answers: List<Text> = [],
   line_numbers: Map<Tick, Size> = Map.of_pairs([(0, 0)]),  // The table begins at line 0.
   generations: Set<(RangeId, Generation)> = Set(),         // All that each range has had.
   sequence: Sequence = 0,
@@ -31,9 +37,9 @@ pub fn run(take lines: List<Line>, setup: Setup) -> Outcome {
   Outcome { cluster, transcript: Transcript { lines, answers, line_numbers }, violation }
 }
 
-fn Stage.new(setup: Setup) -> Stage {
-  Setup { seed, server_count, key_count, loss } = setup
-  settings = Settings { server_count, key_count, max_rows: none }
+pub fn Stage.new(setup: Setup) -> Stage {
+  Setup { seed, server_count, key_count, loss, min_log_entries } = setup
+  settings = Settings { server_count, key_count, max_rows: none, min_log_entries }
   Stage { cluster: Cluster(settings, :script, loss, random.stream(seed, 1)) }
 }
 
@@ -45,7 +51,7 @@ fn Stage.run(edit self, lines: [Line]) {
   @finish()
 }
 
-fn Stage.play(edit self, line: Line) {
+pub fn Stage.play(edit self, line: Line) {
   earlier_events = @cluster.history.size
   @deadline = @cluster.now + stall_ticks
 
@@ -63,7 +69,7 @@ fn Stage.play(edit self, line: Line) {
   }
 }
 
-fn Stage.finish(edit self) {
+pub fn Stage.finish(edit self) {
   @cluster.network.loss = 0
   @heal_all()
   for owner in copy @cluster.audit.owners {

@@ -1,4 +1,5 @@
-// A plain model of a script's answers, written from the ticket. It has no logs and no network.
+// A plain model of a script's answers, as README.md gives them. It has no logs and no network, and
+// must share no code with the stage that it checks.
 import random { Rng }
 
 pub data Span { number: Int, start: Int, end: Int, generation: Int, state: Text = "active" }
