@@ -64,24 +64,25 @@ fn Cluster.finish_with_any_majority(edit self, edit rng: Rng) {
   @settle()
 }
 
-fn Cluster.do_all(edit self, keys: [Key], action: Action) {
+// Has one client do this to each key, and lets the cluster settle after each.
+pub fn do_all(edit cluster: Cluster, keys: [Key], action: Action) {
   for key in keys {
-    @start(0, Operation { key, action })
-    @settle()
+    cluster.start(0, Operation { key, action })
+    cluster.settle()
   }
 }
 
 test "a table splits as it grows, and is one range again once it's empty" {
   var cluster = tiny_cluster(each(1, 2, 3), 0, 1)
-  cluster.do_all([0, 3, 6, 11], :put(1))
+  do_all(edit cluster, [0, 3, 6, 11], :put(1))
   expect cluster.audit.owners.map(owner => owner.descriptor.start) == [0, 3, 6]
-  cluster.do_all([0, 3, 6, 11], :delete)
+  do_all(edit cluster, [0, 3, 6, 11], :delete)
   expect cluster.audit.owners.size == 1 and cluster.counts.old_map_refusals > 0
 }
 
 test "a minority commits nothing" {
   var cluster = tiny_cluster(5, 0, 1)
-  cluster.do_all([1], :put(1))
+  do_all(edit cluster, [1], :put(1))
   cluster.crash(0)
   cluster.partition([1, 2])
   cluster.start(0, Operation { key: 1, action: :get })
@@ -93,7 +94,7 @@ test "a minority commits nothing" {
 
 test "a client gets past a leader that's cut off with one of its followers" {
   var cluster = tiny_cluster(5, 0, 1)
-  cluster.do_all([1], :put(1))
+  do_all(edit cluster, [1], :put(1))
   member = cluster.nodes[0].replicas[cluster.whole().id()].member
   leader = member.leader() else panic("the group has just committed a write")
   cluster.partition([leader, (leader + each(1..5)) % 5])
@@ -163,7 +164,7 @@ test "the logs stop growing, however long there's no majority" (seed: u32) {
 // Three servers that have all applied one write, of this value.
 fn with_one_row(value: Int) -> Cluster {
   var cluster = tiny_cluster(3, 0, 1)
-  cluster.do_all([1], :put(value))
+  do_all(edit cluster, [1], :put(value))
   cluster
 }
 
@@ -246,7 +247,7 @@ test "a refusal is counted once, though a restarted leader sends it again" {
   var cluster = Cluster(settings, :clients(1), 0, random.new(1))
 
   // The third write splits the table, so the fourth is first sent by an old map.
-  cluster.do_all([0, 3, 6, 1], :put(1))
+  do_all(edit cluster, [0, 3, 6, 1], :put(1))
   expect cluster.counts.old_map_refusals == 1
 
   cluster.crash(0)

@@ -1,8 +1,8 @@
 import random
-import ./descriptor { Key, Merge, whole_table }
+import ./cluster { do_all }
+import ./descriptor { Merge, whole_table }
 import ./node { Settings }
-import ./planner { Order }
-import ./range { Action, Operation }
+import ./planner { MaxRows, Order }
 
 const whole = whole_table(100)
 
@@ -55,22 +55,14 @@ test "events are told by the ranges' names" {
   ]
 }
 
-fn Cluster.do_all(edit self, keys: [Key], action: Action) {
-  for key in keys {
-    @start(0, Operation { key, action })
-    while not (@is_idle() and @has_settled()) { @tick() }
-  }
+fn quiet_cluster(server_count: Size, max_rows: MaxRows?) -> Cluster {
+  Cluster(Settings { server_count, key_count: 100, max_rows }, :clients(1), 0, random.new(1))
 }
 
 test "the ranges are listed in order, with what each came from" {
-  var cluster = Cluster(
-    Settings { server_count: 3, key_count: 100, max_rows: 2 },
-    :clients(1),
-    0,
-    random.new(1),
-  )
-  cluster.do_all([10, 20, 30, 40], :put(1))
-  cluster.do_all([20], :delete)
+  var cluster = quiet_cluster(3, 2)
+  do_all(edit cluster, [10, 20, 30, 40], :put(1))
+  do_all(edit cluster, [20], :delete)
   expect ranges_text(cluster).lines() == [
     "  range  keys       generation  rows  split from  absorbed",
     "  r1     [0, 30)             4     1  -           r2",
@@ -79,14 +71,9 @@ test "the ranges are listed in order, with what each came from" {
 }
 
 test "the totals count each kind of event, and the packets" {
-  var cluster = Cluster(
-    Settings { server_count: 3, key_count: 100, max_rows: 2 },
-    :clients(1),
-    0,
-    random.new(1),
-  )
-  cluster.do_all([10, 20, 30, 40], :put(1))
-  cluster.do_all([20], :delete)
+  var cluster = quiet_cluster(3, 2)
+  do_all(edit cluster, [10, 20, 30, 40], :put(1))
+  do_all(edit cluster, [20], :delete)
   for server in 0..3 { cluster.crash(server) }
   cluster.restart(0)
   for cut_off in [0, 1, 2, 0] { cluster.partition([cut_off]) }
@@ -120,13 +107,8 @@ test "an ancestry can be dated by lines, and a name outlives its range" {
 }
 
 test "a server's replicas are listed by first key, in each state that they pass through" {
-  var cluster = Cluster(
-    Settings { server_count: 1, key_count: 100, max_rows: none },
-    :clients(1),
-    0,
-    random.new(1),
-  )
-  cluster.do_all([10, 9], :put(1))
+  var cluster = quiet_cluster(1, none)
+  do_all(edit cluster, [10, 9], :put(1))
   var seen = List<List<Text>>()
   for order in [Order.split(50), :split(20), :begin_merge, :abort_merge] {
     cluster.tell(whole.id(), order)
