@@ -2,6 +2,7 @@
 # Runs the built program, $PROGRAM, on a large table, with many servers, with many clients, and
 # through a long outage, and then on large scripts.
 set -e
+. "$(dirname "$0")/helpers.sh"
 
 # Checks that the run succeeds, and that the ranges that it prints follow on from each other, from 0
 # to the number of keys, and hold the rows that were kept.
@@ -24,40 +25,35 @@ check_run 200 40 --rows 200 --servers 255
 check_run 10000 100 --rows 2000 --clients 2000
 check_run 10000 40 --servers 2 --clients 100 --partitions 2000
 
-# Checks that script.txt runs, prints the same with no loss as with the most, and has this answer.
-check_script() {
-  answer=$1
-  shift
+# Runs script.txt, and checks that it prints the same with no loss as with the most.
+run_at_both_losses() {
   "$PROGRAM" --script script.txt --loss 0 "$@" > out
   "$PROGRAM" --script script.txt --loss 50 --seed 2 "$@" > lossy
   cmp out lossy
-  grep -qxF "  $answer" out || { echo "$*: expected '$answer'"; exit 1; }
-}
-
-# Checks how many of that script's answers match a pattern.
-expect_count() {
-  [ "$(grep -cx "  $2" out)" = "$1" ] || { echo "expected $1 answers like '$2'"; exit 1; }
 }
 
 {
-  seq 0 49999 | sed 's/.*/put & &/'
+  puts 0 49999
   seq 1000 1000 49000 | sed 's/^/split /'
   seq 0 49999 | awk '{ print "get " $1 " at " $1 % 5 }'
   echo get 49999
 } > script.txt
-check_script 'get 49999: 49999' --keys 4294967295
-expect_count 50000 'get \([0-9]*\) at [0-4]: \1'
+run_at_both_losses --keys 4294967295
+expect_answers 1 'get 49999: 49999'
+expect_answers 50000 'get \([0-9]*\) at [0-4]: \1'
 
-seq 2 5001 | awk '{ print "split 5\nfreeze r" $1 "\ncommit r" $1 }' > script.txt
-check_script 'commit r5001: ok'
+splits_and_merges 5 5000 > script.txt
+run_at_both_losses
+expect_answers 1 'commit r5001: ok'
 
 # With the barest majority of the most servers, every election and entry needs all of their votes.
 {
   echo split 50
   seq 0 126 | sed 's/^/crash /'
   printf 'put 70 1\nfreeze r2\ncommit r2\nsplit 60\ncut 200\nheal 0\nget 70\n'
-  seq 0 254 | sed 's/^/get 70 at /'
+  reads_at_servers 70 255
 } > script.txt
-check_script 'get 70: 1' --servers 255
-expect_count 128 'get 70 at [0-9]*: 1'
-expect_count 127 'get 70 at [0-9]*: unavailable'
+run_at_both_losses --servers 255
+expect_answers 1 'get 70: 1'
+expect_answers 128 'get 70 at [0-9]*: 1'
+expect_answers 127 'get 70 at [0-9]*: unavailable'
