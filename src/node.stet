@@ -103,9 +103,13 @@ pub fn Node.tick(edit self, edit rng: Rng, edit outbox: Outbox) {
   for range in busy {
     // One of the ranges before it may have just merged it away.
     if not @replicas.has(range) { continue }
-    @review_children(range)
+    grown = @grown_children(range)
+    if not grown.is_empty() {
+      @replicas[range].forget_children_and_compact(grown, @settings.min_log_entries)
+    }
+
     if @plan(range) is some(command) { @replicas[range].member.propose(command) }
-    @catch_up(range, edit outbox)
+    @follow_log(range, edit outbox)
   }
 }
 
@@ -131,7 +135,7 @@ pub fn Node.look_up(self, request: Request) -> Reply {
 fn Node.take_request(edit self, request: Request, edit outbox: Outbox) {
   if edit @replicas.get(request.range) is some(replica) and replica.member.is_leader() {
     replica.propose_request(request)
-    @catch_up(request.range, edit outbox)
+    @follow_log(request.range, edit outbox)
   } else {
     outbox.replies.push(@reply(request, none))
   }
@@ -156,7 +160,7 @@ fn Node.take_group_message(
   }
 
   if replica.applied < replica.member.log.base() { outbox.snapshots_taken_in += 1 }
-  @catch_up(range, edit outbox)
+  @follow_log(range, edit outbox)
 }
 
 fn Node.plan(self, range: RangeId) -> Command? {
@@ -177,40 +181,38 @@ fn Node.local_owner(self, key: Key) -> read Range? {
   @replicas.get(@directory.owner(key).id())?.range
 }
 
-// A child is no longer young once it has committed an entry, which takes a majority.
-fn Node.review_children(edit self, range: RangeId) {
-  if @replicas[range].young_children.is_empty() { return }
-  young = @replicas[range].young_children.filter(child => {
-    @replicas.get(child) is some(replica) and replica.member.commit == 0
-  })
-
-  edit parent = @replicas[range]
-  parent.young_children = young
-
-  // The split's entry may go now, and there may never be a later entry to prompt that.
-  if parent.applied == parent.member.commit { parent.compact_if_long(@settings.min_log_entries) }
+// The range's young children that no longer are. A child is young until it's been merged away or
+// has committed an entry, which takes a majority.
+fn Node.grown_children(self, range: RangeId) -> List<RangeId> {
+  @replicas[range].young_children.filter(child => @replicas.get(child)?.member.commit != 0)
 }
 
-fn Node.catch_up(edit self, range: RangeId, edit outbox: Outbox) {
+// Has a replica apply what's newly committed, and does the server's part for each entry.
+fn Node.follow_log(edit self, range: RangeId, edit outbox: Outbox) {
   edit replica = @replicas[range]
   if replica.applied == replica.member.commit { return }
   before = replica.range.descriptor
-  done = replica.catch_up()
-  replica.compact_if_long(@settings.min_log_entries)
+  done = replica.apply_and_compact(@settings.min_log_entries)
   after = replica.range.descriptor
   is_leader = replica.member.is_leader()
+
   if after != before { @learn(after) }
-
   for applied in take done {
-    if applied.effect is :split_off(child) and @adopt(first_snapshot(child)) and is_leader {
-      @replicas[child.descriptor.id()].member.campaign()  // So that it needn't wait for a timeout.
-    }
-
-    if is_leader and applied.command is :request(request) and applied.effect is :answered(answer) {
-      outbox.replies.push(@reply(request, answer))
-    }
-
+    if applied.effect is :split_off(child) { @start_child(child, is_leader) }
+    if is_leader { @answer_client(applied, edit outbox) }
     outbox.applied.push(applied)
+  }
+}
+
+// The parent's leader stands for election at once, so that the child needn't wait for a timeout.
+fn Node.start_child(edit self, child: Range, leads_parent: Bool) {
+  is_new = @adopt(first_snapshot(child))
+  if is_new and leads_parent { @replicas[child.descriptor.id()].member.campaign() }
+}
+
+fn Node.answer_client(self, applied: Applied, edit outbox: Outbox) {
+  if applied.command is :request(request) and applied.effect is :answered(answer) {
+    outbox.replies.push(@reply(request, answer))
   }
 }
 

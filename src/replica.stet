@@ -23,7 +23,7 @@ pub type Replica {
   pub readonly range: Range,
   pub readonly applied: Index,
   // Ranges that were split from this one, and that a majority may not have heard of yet.
-  pub young_children: List<RangeId> = [],
+  pub readonly young_children: List<RangeId> = [],
   merging_ticks: Size = 0,
   // How many rows the entries applied since the snapshot have split off or merged in.
   moved_rows: Size = 0,
@@ -84,8 +84,21 @@ fn Replica.is_waiting(self, request: Request) -> Bool {
     and @member.log.entry(index).command == :request(request)
 }
 
-// Applies all that's committed.
-pub fn Replica.catch_up(edit self) -> List<Applied> {
+// This and the next are the only times at which a log is compacted.
+pub fn Replica.apply_and_compact(edit self, min_entries: Size) -> List<Applied> {
+  done = @apply_committed()
+  @compact_if_due(min_entries)
+  done
+}
+
+// These children are no longer young, so their splits' entries may go. There may never be a later
+// entry to prompt that.
+pub fn Replica.forget_children_and_compact(edit self, grown: [RangeId], min_entries: Size) {
+  @young_children.retain(child => not grown.has(child))
+  @compact_if_due(min_entries)
+}
+
+fn Replica.apply_committed(edit self) -> List<Applied> {
   spec log = (old @member).log
   spec start = max(old @applied, log.snapshot.last.index)
   claim identical(@member, old @member) and @applied == max(start, @member.commit)
@@ -155,14 +168,22 @@ fn with_applied(take range: Range, command: Command) -> Range? {
   range
 }
 
-// Drops the applied entries once there are enough of them to pay for a snapshot. Each row that they
-// moved counts as an entry, since a merge's are in the log, and a split's in the old snapshot.
-//
-// A split's entry is kept while its child is young: a server that skipped it would get no replica
-// of the child, whose rows might then be on one server alone.
-pub fn Replica.compact_if_long(edit self, min_entries: Size) {
-  require @applied == @member.commit
+fn Replica.is_compaction_due(self, min_entries: Size) -> Bool {
+  // A snapshot stands for all that's committed, so the range must have applied it all. It may not
+  // have in a group of one, where an entry commits as soon as it's proposed.
+  if @applied != @member.commit { return false }
 
+  // A split's entry is kept while its child is young: a server that skipped it would get no replica
+  // of the child, whose rows might then be on one server alone.
+  if not @young_children.is_empty() { return false }
+
+  // There have to be enough entries to pay for a snapshot. Each row that they moved counts as one,
+  // since a merge's are in the log, and a split's in the old snapshot.
+  @applied - @member.log.base() + @moved_rows > max(min_entries, @range.rows.size)
+}
+
+// Replaces the applied entries with a snapshot, if it's time to.
+fn Replica.compact_if_due(edit self, min_entries: Size) {
   // A new snapshot has the state that the replica was in at that index.
   claim identical(self, old self)
     or (@member.log.snapshot.last.index == @applied
@@ -175,8 +196,7 @@ pub fn Replica.compact_if_long(edit self, min_entries: Size) {
     or (is_rebased((old @member).log, @member.log.snapshot, @member.log)
       and @member.log.end() == (old @member).log.end())
 
-  is_long = @applied - @member.log.base() + @moved_rows > max(min_entries, @range.rows.size)
-  if is_long and @young_children.is_empty() {
+  if @is_compaction_due(min_entries) {
     @member.compact(@range)
     @moved_rows = 0
   }

@@ -10,34 +10,46 @@ fn lone_leader() -> Replica {
     replica.member.propose(:request(put_request(whole_table(100), key)))
   }
 
-  _ = replica.catch_up()
+  _ = replica.apply_committed()
   replica
 }
 
 test "after a crash, the state is rebuilt from the snapshot and the log" {
   var replica = lone_leader()
-  replica.compact_if_long(0)
+  replica.compact_if_due(0)
   replica.member.propose(:request(put_request(whole_table(100), 70)))
-  expect replica.catch_up().map(applied => applied.index) == [5]
+  expect replica.apply_committed().map(applied => applied.index) == [5]
 
   replica.restart()
   expect replica.range.rows.keys() == [10, 20, 60]
   replica.member.campaign()
   expect not replica.may_plan()
-  _ = replica.catch_up()
+  _ = replica.apply_committed()
   expect replica.range.rows.keys() == [10, 20, 60, 70] and replica.may_plan()
 }
 
 test "a split's entry is kept while its child is young" {
   var replica = lone_leader()
   replica.member.propose(:split(whole_table(100), 50))
-  _ = replica.catch_up()
-  replica.compact_if_long(0)
+  _ = replica.apply_committed()
+  replica.compact_if_due(0)
   expect replica.member.log.base() == 0 and not replica.may_plan()
 
-  replica.young_children.clear()
-  replica.compact_if_long(0)
+  replica.forget_children_and_compact([whole_table(100).halves(50).1.id()], 0)
   expect replica.member.log.base() == 5 and replica.may_plan()
+}
+
+test "a log isn't compacted while a committed entry has yet to be applied" {
+  var replica = lone_leader()
+  replica.member.propose(:split(whole_table(100), 50))
+  _ = replica.apply_and_compact(0)
+  (left, right) = whole_table(100).halves(50)
+  replica.member.propose(:request(put_request(left, 30)))
+  replica.forget_children_and_compact([right.id()], 0)
+  expect replica.member.log.base() == 0
+
+  _ = replica.apply_and_compact(0)
+  expect replica.member.log.base() == 6 and replica.member.log.snapshot.state.rows.has(30)
 }
 
 test "a crash leaves just what a new replica would make of the same disk" {
@@ -45,7 +57,7 @@ test "a crash leaves just what a new replica would make of the same disk" {
   replica.member.propose(:split(whole_table(100), 50))
   (left, right) = whole_table(100).halves(50)
   replica.member.propose(:begin_merge(descriptor.Merge { left, right }))
-  _ = replica.catch_up()
+  _ = replica.apply_committed()
   replica.time_merge()
   expect replica.young_children.size == 1 and replica.merging_ticks == 1
 
@@ -90,14 +102,14 @@ fn Replica.propose_merge(edit self, left: Descriptor) -> descriptor.Merge {
 test "a merge isn't overdue because the one before it was" {
   var replica = lone_leader()
   first = replica.propose_merge(whole_table(100))
-  _ = replica.catch_up()
+  _ = replica.apply_committed()
   for _ in 0..100 { replica.time_merge() }
 
   // A replica that has lagged applies these all at once.
   replica.member.propose(:abort_merge(first))
   replica.member.propose(:finish_abort(first))
   second = replica.propose_merge(first.left.renewed())
-  _ = replica.catch_up()
+  _ = replica.apply_committed()
   replica.time_merge()
   expect replica.range.status == :merging(second) and not replica.is_merge_overdue()
 }
@@ -112,7 +124,7 @@ test "a merge is overdue just when that merge has been open for over 60 ticks" (
         else => _ = replica.propose_merge(replica.range.descriptor)
       }
 
-      _ = replica.catch_up()
+      _ = replica.apply_committed()
       ticks_open = 0
     }
 

@@ -62,7 +62,7 @@ pub fn Stage.play(edit self, line: Line) {
 
   answer = @answer(line.step)
   @answers.push(answer)
-  @catch_up()
+  @await_laggards()
 
   for (tick, event) in @cluster.history[earlier_events..] {
     if event is :change(_) { @line_numbers[tick] = line.number }
@@ -225,7 +225,8 @@ fn Stage.owes_a_step(self, range: Descriptor) -> Bool {
   }
 }
 
-fn Stage.catch_up(edit self) {
+// Waits until every server in the majority has caught up.
+fn Stage.await_laggards(edit self) {
   majority = @cluster.majority()
   while not majority.all(server => @cluster.has_caught_up(server)) { @tick() }
 }
