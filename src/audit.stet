@@ -1,11 +1,11 @@
 // An observer that sees every entry that any server applies, and every reply that a client accepts.
 // It checks the rules against a plain table of its own, and runs none of the ranges' code.
-import splitmix
 import ./descriptor { Descriptor, Key, Merge, RangeId }
 import ./node { Reply }
 import ./raft_log { Index }
 import ./range { Answer, ClientId, Range, Request, Sequence, Status, Value }
 import ./replica { Applied }
+import ./seen_logs { SeenLogs }
 
 pub table Violation | message: LogLine {
   gap_or_overlap    | "a key didn't belong to exactly one committed range"
@@ -33,24 +33,11 @@ pub type Change =
 
 pub data Owner { descriptor: Descriptor, status: Status }
 
-// What the first replica to get to each index did there.
-data SeenLog { last: Index = 0, entries: Map<Index, SeenEntry> = Map() }
-
-// An entry is kept for the whole run, so the ranges that a split or a merge moves are taken out of
-// it, and only their outlines are kept.
-data SeenEntry { applied: Applied, moved: List<Outline> }
-
-data Outline { status: Status, rows: Fingerprint, last_writes: Fingerprint }
-
-// Equal maps have the same one. Maps that differ in one value never do, and any others only by a
-// chance of one in 2^64.
-data Fingerprint { size: Size, sum: u64 }
-
 pub type Audit {
   key_count: Key,
   pub readonly owners: List<Owner>,  // The committed ranges, in order.
   rows: Map<Key, Value> = Map(),
-  logs: Map<RangeId, SeenLog> = Map(),
+  logs: SeenLogs = SeenLogs(),
   aborted: Set<Merge> = Set(),
   writes: Set<(ClientId, Sequence)> = Set(),
   given_up: Set<(ClientId, Sequence)> = Set(),
@@ -61,7 +48,7 @@ pub fn Audit.new(whole: Descriptor) -> Audit {
   Audit { key_count: whole.end, owners: [Owner { descriptor: whole, status: :active }] }
 }
 
-pub fn Audit.last_index(self, range: RangeId) -> Index { @logs.get(range)?.last else 0 }
+pub fn Audit.last_index(self, range: RangeId) -> Index { @logs.last_index(range) }
 
 pub fn Audit.owner(self, key: Key) -> Owner { @owners[@position(key)] }
 
@@ -77,50 +64,20 @@ pub fn Audit.is_new(self, applied: Applied) -> Bool {
 }
 
 // Returns the change, if this is the first replica to apply one.
-pub fn Audit.observe(edit self, take applied: Applied) -> Change? {
-  range = applied.descriptor.id()
+pub fn Audit.observe(edit self, applied: Applied) -> Change? {
   if not @is_new(applied) {
-    first = @logs[range].entries.get(applied.index) else fail Violation.replicas_differ
-    if first != seen_entry(applied) { fail Violation.replicas_differ }
+    if not @logs.agrees_with(applied) { fail Violation.replicas_differ }
     return none
   }
 
   if applied.command is :request(request) and applied.effect is :answered(answer) {
-    @check_answer(range, request, answer)
+    @check_answer(applied.descriptor.id(), request, answer)
     @follow_answer(request, answer)
   }
 
   change = @follow_shape(applied)
-  edit log = @logs.get_or_insert(range, SeenLog {})
-  log.last = applied.index
-  log.entries[log.last] = seen_entry(applied)
+  @logs.add(applied)
   change
-}
-
-fn seen_entry(take applied: Applied) -> SeenEntry {
-  var moved = List<Outline>()
-  if edit applied.command is :commit_merge(right) { moved.push(take_outline(edit right)) }
-  if edit applied.effect is :split_off(child) { moved.push(take_outline(edit child)) }
-  SeenEntry { applied, moved }
-}
-
-// Leaves just the range's descriptor.
-fn take_outline(edit range: Range) -> Outline {
-  full = replace(edit range, Range(range.descriptor))
-  Outline {
-    status: full.status,
-    rows: fingerprint(full.rows, value => u64.wrap(value)),
-    last_writes: fingerprint(full.last_writes, sequence => u64(sequence)),
-  }
-}
-
-fn fingerprint<V>(map: Map<Size, V>, bits: fn(V) -> u64) -> Fingerprint {
-  var sum: u64 = 0
-  for key, value in map {
-    sum = sum +% splitmix.mix(splitmix.mix(u64(key)) +% bits(value))
-  }
-
-  Fingerprint { size: map.size, sum }
 }
 
 // A reply that finished an operation has to come from an entry. That entry was committed while the
@@ -145,7 +102,7 @@ pub fn Audit.check_refusal(edit self, reply: Reply) {
 pub fn Audit.check_rows(self, ranges: [Range]) {
   has_every_row = ranges.sum(range => range.rows.size) == @rows.size
   are_right = ranges.all(range => range.rows.all((key, value) => {
-    @rows.get(key) == value and @owners[@position(key)].descriptor == range.descriptor
+    @rows.get(key) == value and @owner(key).descriptor == range.descriptor
   }))
 
   if not (has_every_row and are_right) { fail Violation.wrong_rows }
@@ -159,7 +116,7 @@ fn Audit.position(self, key: Key) -> Size {
 pub fn Audit.check_answer(self, range: RangeId, request: Request, answer: Answer) {
   if answer is :stale_map | :frozen { return }
   key = request.operation.key
-  owner = @owners[@position(key)]
+  owner = @owner(key)
   if owner.descriptor.id() != range { fail Violation.gap_or_overlap }
   if owner.descriptor.generation != request.generation { fail Violation.stale_served }
   if owner.status is :frozen(_) { fail Violation.frozen_served }

@@ -260,7 +260,7 @@ fn Cluster.is_at_rest(self, node: Node) -> Bool {
 fn Cluster.dispatch(edit self, from: ServerId, take outbox: Outbox) {
   Outbox { messages, replies, applied, snapshots_taken_in } = take outbox
   @counts.snapshots += snapshots_taken_in
-  for entry in take applied { @record(entry) }
+  for entry in applied { @record(entry) }
 
   for (to, message) in take messages {
     if @cut_off.has(from) == @cut_off.has(to) { @network.send(:to_server(to, message), edit @rng) }
@@ -270,7 +270,7 @@ fn Cluster.dispatch(edit self, from: ServerId, take outbox: Outbox) {
 }
 
 // Every server applies an entry, and does so again after a crash, but it only counts once.
-fn Cluster.record(edit self, take entry: Applied) {
+fn Cluster.record(edit self, entry: Applied) {
   if @audit.is_new(entry) {
     if entry.effect is :answered(:stale_map) { @counts.old_map_refusals += 1 }
     if entry.effect is :answered(:frozen) { @counts.frozen_refusals += 1 }
