@@ -3,7 +3,7 @@
 import splitmix
 import ./descriptor { Descriptor, RangeId }
 import ./raft_log { Index }
-import ./range { Command, Effect, Range, Status }
+import ./range { Answer, Command, Range, Status }
 import ./replica { Applied }
 
 pub type SeenLogs { logs: Map<RangeId, SeenLog> }
@@ -15,7 +15,9 @@ data SeenLog { last: Index = 0, entries: Map<Index, Digest> = Map() }
 data Digest { command: SeenCommand, effect: SeenEffect, descriptor: Descriptor, status: Status }
 
 type SeenCommand = commit_merge(Outline) | other(Command)
-type SeenEffect = split_off(Outline) | other(Effect)
+
+// Nearly all effects are answers, and the box keeps those small.
+type SeenEffect = answered(Answer) | split_off(Box<Outline>) | advanced | ignored
 
 // A range, with a fingerprint in place of each of its maps.
 data Outline { descriptor: Descriptor, status: Status, rows: Fingerprint, last_writes: Fingerprint }
@@ -50,7 +52,12 @@ fn digest(applied: Applied) -> Digest {
     } else {
       :other(command)
     },
-    effect: if effect is :split_off(child) { :split_off(outline(child)) } else { :other(effect) },
+    effect: match effect {
+      :answered(answer) => :answered(answer)
+      :split_off(child) => :split_off(Box.of(outline(child)))
+      :advanced => :advanced
+      :ignored => :ignored
+    },
     descriptor,
     status,
   }
