@@ -32,7 +32,6 @@ None.
 
 ## Other rules that a user would notice
 In every run:
-- Keys and values are whole numbers.
 - Nothing limits the work that the options or a script ask for.
 - The names r1, r2 and so on are given in the order of birth, and never reused. The left half of a
   split keeps the range's name, as does the left range of a merge.

@@ -1,11 +1,23 @@
 # Splitting and joining groups
 
-A sorted table is divided into key ranges, and each range is kept by its own Raft group on the same
-servers. Ranges split and merge through their own logs. The command simulates growth, deletion,
-crashes, partitions and a lossy network, and then prints the ranges and their ancestry.
+This program shows how a replicated table can split and merge its ranges without ever leaving a key
+with no owner, or with two. It's for people who want to study those rules, or try them against
+faults. It's a simulation, so it stores no real data and opens no connections.
+
+The table is sorted, and its keys and values are whole numbers. It's divided into ranges of keys,
+and each range is kept by its own Raft group: every server has a copy of the range, called a
+replica, and a change counts once a majority of them have it in their logs. A large range splits in
+two, and two small neighbors merge, for which the right one is frozen first. Each split or merge
+moves a range on to a new generation, and a request that names an old generation is refused.
+
+## Running a simulation
+These commands build the program, grow a table to 60 rows and delete all but 15 of them. Meanwhile
+servers crash, the network is cut in two, and packets are lost.
 
     stet build
     tmp/main --rows 60 --keep 15
+
+The program prints the ranges that are left, where each range came from, and totals for the run:
 
 ```
 Ranges
@@ -19,26 +31,57 @@ Ancestry
   ├─r2    split off as [5634, 10000) at tick 198  live
   │ └─r4  split off as [7054, 10000) at tick 620  merged into r2 at tick 1157
   └─r3    split off as [3497, 5634) at tick 465   live
+
+Totals
+  ticks                    1429
+  packets sent             4295
+  crashes                     8
+  partitions                  3
+  splits                      3
+  merges committed            1
+  merges aborted              0
+  frozen ranges resumed       0
+  operations served         146
+  refusals for an old map    16
+  refusals while frozen       0
+  catch-ups by snapshot      11
+
+No rule was broken, and every server has the same rows.
 ```
 
-Totals for the run follow. `--history` adds every fault, split, freeze and abort, and `--help` lists
-all the options. The same options and `--seed` always give the same run. In this one, merges abort
-and frozen ranges resume:
+Time is counted in simulated ticks, and the same options and `--seed` always give the same run.
+`--history` adds every fault, split, freeze and abort. `--help` lists all the options, even beside a
+wrong value or a second `--script`. In this run, merges abort and a frozen range resumes:
 
     tmp/main --max-rows 4 --crashes 40 --loss 25 --history
 
-It exits with 0 if every rule held, 1 if one broke (it then prints the history, and names the rule),
-2 for a wrong option or script, 3 if the output or the help couldn't be written, and 141 if its
-reader went away. The last two say nothing about the rules.
+| Exit code | What it means |
+|-|-|
+| 0 | Every rule held. |
+| 1 | A rule broke. The program prints the history, and names the rule. |
+| 2 | An option or the script was wrong, and nothing ran. |
+| 3 | The output or the help couldn't be written. This says nothing about the rules. |
+| 141 | The output's reader went away. This says nothing about the rules either. |
 
-Every group's heartbeats are simulated, so time grows with ranges × ticks: `--rows 10000` makes some
-700 ranges and takes about 30 seconds. Every range remembers each client's last write, so 20,000
-clients on 1,400 ranges take about 4 GB.
+## What's proved and what's tested, in short
+- **It's proved** that a range refuses a request with an old generation, that a frozen range serves
+  nothing, and that splits and merges keep every row.
+- **It's proved of two models,** which run the real code, that a group agrees on one log, that every
+  key belongs to exactly one committed range, and that a frozen range only resumes after its merge
+  has aborted. No proof joins those models to each other, or to a running server.
+- **It's checked in every run, but not proved,** that the whole cluster never loses a write or gives
+  an old row.
+- **It's only tested** that work ever finishes and that nothing panics. So are a script's answers,
+  the options, the output, time and memory.
 
-## Staging a case
-`--script FILE` replaces the random workload and faults. The table starts empty, as r1, its ranges
-split and merge only when told, and merges never time out. Only `--seed`, `--servers`, `--keys`,
-`--loss` and `--history` may go with it, and a second `--script` is refused. With this in case.txt:
+[The last section](#whats-proved-and-whats-tested-in-full) has the details. `stet prove --thorough`
+checks the proofs, and `stet test --thorough --scripts` runs the tests.
+
+## Staging a case with a script
+`--script FILE` replaces the random workload and faults with lines that you write. The table starts
+empty, as r1, its ranges split and merge only when told, and merges never time out. Only `--seed`,
+`--servers`, `--keys`, `--loss` and `--history` may go with it, and a second `--script` is refused.
+Put this in case.txt:
 
 ```
 # The left leader crashes just after the freeze.
@@ -53,7 +96,7 @@ heal
 show 0
 ```
 
-`tmp/main --script case.txt --keys 100` prints:
+Then `tmp/main --script case.txt --keys 100` prints:
 
 ```
 Script
@@ -113,10 +156,15 @@ A script that names no leader prints the same whatever the seed and loss, apart 
 `show` of a server outside the majority. A write that's answered `ok` is never lost, and one that's
 answered otherwise never takes effect.
 
-These were measured on 5 servers, at the default loss:
-- 100,000 writes take about a second and 0.23 GB. With a minority missing, it's about a second too.
+## Time and memory
+Every group's heartbeats are simulated, so time grows with ranges × ticks: `--rows 10000` makes some
+700 ranges and takes about 30 seconds. Every range remembers each client's last write, so 20,000
+clients on 1,400 ranges take about 4 GB.
+
+These scripts were measured on 5 servers, at the default loss:
+- 100,000 writes take about a second and 0.2 GB. With a minority missing, it's about a second too.
 - Memory doesn't grow with the rows that splits and merges move. Splitting off half of those rows
-  and merging them back 1,000 times takes about 35 seconds, and 0.26 GB in all.
+  and merging them back 1,000 times takes about 35 seconds, and 0.24 GB in all.
 - Time may grow with ranges × lines. 1,000 splits take about 4 seconds, and 100,000 writes after 99
   splits take about 40.
 - A restart's time may grow with the table's size. `crash leader r1` and `heal`, 1,000 times over,
@@ -140,17 +188,25 @@ These were measured on 5 servers, at the default loss:
 
 | In src/ | What's there |
 |-|-|
+| main, options | The command, its exit codes and its command line |
 | descriptor, range, range_rules, planner | What each log entry does, and what a leader proposes |
 | raft, raft_log, raft_rules | Elections and replication, and the rules proved of each member |
 | node, replica, directory, client | The rules that each server and client follows |
-| network, cluster, workload, simulation, audit | The simulation, and its checks |
+| network, cluster, workload, simulation | The simulated cluster, and a random run on it |
 | script, stage | Reading a script, and running it on a cluster |
+| audit, seen_logs | The checks that are made in every run |
+| outcome, family, report | How a run ended, the ranges' names and ancestry, and what's printed |
 | group | The proof that a group agrees on one log |
 | committed | The proof that splits and merges are safe together |
 | proofs/ | Their lemmas. For the argument about Raft, begin with raft_history |
+| transcripts/ | Tests of all that the command prints. Other tests lie beside their modules |
 
-## What's proved
-Of the code that applies a range's log entries:
+NOTES.md has the rules that must always hold, and the smaller ones that this page leaves out.
+
+## What's proved and what's tested, in full
+
+### Proved
+These are proved of the code that applies a range's log entries:
 - A request that carries an old generation is refused, and changes nothing.
 - Once a range has refused a request for its own generation or an earlier one, it refuses every copy
   of it, whatever entries come between.
@@ -161,8 +217,10 @@ Of the code that applies a range's log entries:
 - A read straight from a replica is refused if it's for another generation, range or key. Otherwise
   it gets `frozen` if that replica is frozen, or else that replica's row, which may be an old one.
 
-Of a model of one group of any size, whose members run the real Raft code. They campaign, propose,
-crash, compact their logs and join late in any order, and any message may be lost, late or repeated:
+These are proved of a model of one group of any size, whose members run the real Raft code. They
+campaign, propose, crash, compact their logs and join late in any order, and any message may be
+lost, late or repeated. The model takes a snapshot's contents as given, and **supposes that disks
+survive and that messages aren't forged.**
 - A term never has two leaders.
 - No two members ever commit different entries at the same index.
 - A committed entry is never replaced. The member that committed it, a majority, and the leader of
@@ -170,9 +228,9 @@ crash, compact their logs and join late in any order, and any message may be los
 - A log holds only commands that were proposed, and only the first snapshot or one that a member
   made.
 
-Of a model of the whole table, which runs the real range, planner and map code. It takes each group
-as having one log, and **supposes that a leader's view of its neighbors, and all that a map is
-shown, is some state that has been committed**, however old:
+These are proved of a model of the whole table, which runs the real range, planner and map code. It
+takes each group as having one log, and **supposes that a leader's view of its neighbors, and all
+that a map is shown, is some state that has been committed,** however old.
 - Every key belongs to exactly one committed range, in whatever order the entries commit.
 - A live range refuses a request once any range has had its key in a later generation.
 - A frozen range only resumes once the left range has aborted that merge, and a merge that has
@@ -182,7 +240,7 @@ shown, is some state that has been committed**, however old:
 - A map never takes a live range for one that was merged away. It does know that a range is gone
   once it's shown a later owner of its first key, and never forgets that.
 
-Of the code of each server and client:
+These are proved of the code of each server and client:
 - A member votes once in a term, and only for a log that's as up to date as its own. A candidate
   leads just when it has a majority's votes. A leader only commits up to an entry of its own term
   that a majority has reported.
@@ -200,57 +258,36 @@ Of the code of each server and client:
 - Learning a descriptor drops only the replicas that the map shows to be gone. A snapshot never
   makes a replica of such a range, or one in place of a replica that's there.
 
-Of the simulation, with a script or without:
+These are proved of the simulation, though the checks that they speak of are only tested:
 - A run only succeeds once it has passed its final check, that every server has caught up and has
-  the right rows. The check itself is only tested.
+  the right rows.
+- When a script sends a request, the reply that it gets has been put to the audit.
 
-## Where the proofs stop
-**No proof joins the two models to each other, or to a running server.** The code in node.stet that
-does so is only tested: that it hands each message to the right group, starts a new range's replicas
-from the same state, makes and drops replicas in no other way, shows its map and its planner only
-committed states, proposes what the planner chose, and sends the right answers. The group's model
-takes a snapshot's contents as given, and supposes that disks survive and messages aren't forged.
-
-So it isn't proved that the whole cluster never loses a write or gives an old row. The audit, below,
-checks that in every run.
-
-The claims are about calls that return, so that nothing panics is only tested. So is all progress:
-that a leader is elected, that a split or a merge begins when it's due, that lagging servers catch
-up, and that operations and merges finish once a majority is back. So are the options, the simulated
-faults and the report.
-
-A script's reading and its answers are only tested too. That includes that they don't depend on the
-seed or the loss, and that a write is never sent without a majority, or for a generation to come.
-A script sends its own requests, so what's proved of clients doesn't cover it.
-
-For `get K at S`, it's only tested that S finds the right replica, and is `unavailable` just when
-it's outside the majority. That its row is the latest is checked on every read, and isn't proved. The
-read can't change anything, since its code may only read the cluster.
-
-## What's checked in every run
-An audit checks each applied entry and each accepted reply against a plain table, and at the end
-every server's rows. It looks for gaps and overlaps, old or reused generations, early resumes,
-replicas that disagree, old reads, and lost or repeated writes. In a script it also looks for a
-refused write that takes effect, and the run doesn't end until the last late packet has arrived.
-Each read at a server checks that the server has caught up, and any row that it gives is audited.
+### Checked in every run
+An audit compares each applied entry, each accepted reply and each read at a server with a plain
+table, and at the end it compares every server's rows. It looks for gaps and overlaps, old or reused
+generations, early resumes, replicas that disagree, old reads, and lost or repeated writes. In a
+script it also looks for a refused write that takes effect, and the run doesn't end until the last
+late packet has arrived. Each read at a server checks that the server has caught up.
 
 Replicas' entries are compared exactly, except for the rows and the record of writes that a split or
 a merge carries. Those are compared by their sizes and a 64-bit fingerprint, so that they needn't be
 kept.
 
-The tests run it on generated clusters of 1 to 7 servers under random faults, and show it faulty
-histories that it has to catch. They also plant a forged reply, wrong rows and a different log in a
-running cluster, each of which has to end the run.
+### Only tested
+- The code in node.stet joins the two models. It's only tested that it hands each message to the
+  right group, starts a new range's replicas from the same state, makes and drops replicas in no
+  other way, shows its map and its planner only committed states, proposes what the planner chose,
+  and sends the right answers.
+- The claims are about calls that return, so it's only tested that nothing panics.
+- All progress is only tested: that a leader is elected, that a split or a merge begins when it's
+  due, that lagging servers catch up, and that operations and merges finish once a majority is back.
+- A script's reading and its answers are only tested. That includes that they don't depend on the
+  seed or the loss, that a write is never sent without a majority or for a generation to come, and
+  that `get K at S` finds the right replica, or is `unavailable`. A script sends its own requests,
+  so what's proved of clients doesn't cover it.
+- So are the options, the simulated faults, the output, the audit itself, time and memory.
 
-One test silences a group at a time and repeats packets of any age. At every tick, it checks that
-replicas have the same state at the same index, keep their votes and committed entries, and are
-dropped only when their range is gone, and for good.
-
-Generated scripts run on 1 to 6 servers, with up to 50% loss. After every line, its answer and the
-replicas of each server in the majority have to match a plain model that has no logs or network.
-Every other replica has to be in a state that the model's range has had.
-
-Time and memory are only tested. Generated scripts have to allocate less than twice as much through
-an outage as without one, and leave only a few copies of the rows after any splits and merges.
-test/outage.sh runs outages of 100,000 lines. slow/memory.sh, which the gate leaves out, measures
-1,000 splits and merges of 100,000 rows.
+The tests run generated clusters under random faults, compare generated scripts with a plain model
+that has no logs or network, and plant faults that the audit has to catch. Real peak memory is only
+measured by slow/memory.sh, which takes a few minutes and has to be run by hand.
